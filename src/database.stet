@@ -1,5 +1,10 @@
 // The tables.
 import server/db
+import server/idempotency_sql
+import server/members_sql
+import server/session_sql
+
+pub const accounts = members_sql.Accounts {}
 
 pub type Migrations {}
 
@@ -20,5 +25,8 @@ pub Migrations is db.Schema {
           purchase_limit bigint check (purchase_limit >= 0))
         """,
     ),
+    members_sql.create_table,
+    session_sql.create_table,
+    idempotency_sql.create_table,
   ]
 }

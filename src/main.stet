@@ -3,23 +3,31 @@
 
 import cores
 import settings
-import server/auth
 import server/config
 import server/db { Db }
 import server/http
+import server/members
+import server/session
+import server/session_sql
+import ./access { Role }
+import ./account_routes
 import ./catalog_routes
 import ./database
 
 fn add_routes(edit router: http.Router<Text>) {
+  // A write sets something to a value, so it's safe to send again without a key.
+  router.ignore_idempotency_keys()
+
+  account_routes.add_routes(edit router)
   catalog_routes.add_routes(edit router)
   router.health("/healthz", () => true)
 }
 
 // HOSTS lists the names that the server answers to, and DATABASE_URL names the database.
-fn main() {
+pub fn main() {
   host = settings.host("HOST") else "127.0.0.1"
   port = settings.port("PORT") else 8080
-  http_config = http.Config { max_body: 65_536 }
+  http_config = http.Config { max_body: 65_536, staff_role: Int(Role.support) }
 
   // Check the settings first, since a migration can't be undone.
   http_config.validate(host)
@@ -27,16 +35,13 @@ fn main() {
   var opened = db.open_from_settings(db.all_read_committed())
   opened.migrate<database.Migrations>()
 
+  with Db = opened {
+    members.add_admin_from_env("ADMIN_NAME", "ADMIN_PASSWORD", database.accounts, Int(Role.admin))
+  }
+
   cores.each(config.core_count(port), _ => {
-    with Db = opened {
-      http.serve(
-        host,
-        port,
-        http_config,
-        _ => auth.SignIn<Text>.unknown,
-        http.json_errors,
-        add_routes,
-      )
+    with Db = opened, session.Sessions = session_sql.in_db() {
+      http.serve(host, port, http_config, access.sign_in, http.coded_errors, add_routes)
     }
   })
 }

@@ -1,0 +1,45 @@
+// Helpers for scenes, which run the real server beside an empty database, on a simulated network
+// and clock.
+import json
+import keys { FakeKeys }
+import sql
+import server/db { Schema }
+import server/scenarios { Reply, TestClient, anonymous, as_user }
+import server/test_db
+import ./database
+import ./main
+
+// The test database accepts any client, so its password is empty.
+pub fn secrets() -> FakeKeys { FakeKeys.with_keys([("DATABASE_URL", "".bytes)]) }
+
+const catalog: Sql = """
+  insert into product (id, name, kind, price_cents, purchase_limit) values
+    ('mug', 'Mug', 'item', 1000, null),
+    ('console', 'Console', 'item', 40000, 2),
+    ('warranty', 'Warranty', 'add_on', 3000, null)
+  """
+
+pub fn with_shop(scene: fn()) {
+  test_db.run(
+    main.main,
+    database.Migrations.steps,
+    settings: ["ADMIN_NAME=admin", "ADMIN_PASSWORD=admin's long password"],
+    inserts: [catalog],
+    scene,
+  )
+}
+
+pub fn send_login(path: Str, name: Str) -> Reply {
+  anonymous()
+    .post(path, json.object().put("name", name).put("password", "{name}'s long password").finish())
+}
+
+pub fn sign_up(name: Str) -> TestClient { as_user(name).with_login(send_login("/sign-up", name)) }
+pub fn sign_in(name: Str) -> TestClient { as_user(name).with_login(send_login("/sign-in", name)) }
+
+pub fn hire(name: Str, role: Str) -> TestClient {
+  joined = send_login("/sign-up", name)
+  body = json.object().put("role", role).finish()
+  expect sign_in("admin").put("/accounts/{joined.text_at("id")}/role", body).status() == 204
+  as_user(name).with_login(joined)
+}
