@@ -39,6 +39,16 @@ pub Admin is verbs.Caller<Text> {
   }
 }
 
+pub check Merchandiser { staff: Staff<Text> }
+
+pub Merchandiser is verbs.Caller<Text> {
+  checks = ["merchandiser"]
+  fn admit(take by: Staff<Text>, _given: (), edit _tx: NoDatabase) -> Merchandiser {
+    check_role(by, :merchandiser)
+    Merchandiser { staff: by }
+  }
+}
+
 // ## The catalog
 
 pub type Products {}
@@ -49,3 +59,7 @@ Products is tables.Unowned {
 }
 
 pub fn all_products() -> sql.Rows<Product> { Products.readable() }
+
+pub fn editable_products(merchandiser: Merchandiser) -> sql.Writable<Products, sql.Everyone> {
+  Products.whole().for_staff(merchandiser.staff)
+}
