@@ -1,0 +1,93 @@
+// A cart's lines, and what a shopper can do to them.
+import json { Json }
+import unicode
+import ./products { Code, Units }
+import ./ticks { Tick }
+
+// What's being bought. The personalization is "" if there's none.
+pub data Item is Json { product: Code, seller: Code, personalization: Text }
+
+// Case counts, since it would be engraved as it's typed. The spaces at the ends don't, and nor does
+// how a keyboard encodes an accent.
+pub fn Item.new(product: Code, seller: Code, personalization: Str = "") -> Item {
+  Item { product, seller, personalization: unicode.nfc(unicode.trim(personalization)) }
+}
+
+// Two lines match if their keys are equal. An add-on's `parent` is the item that it belongs to, so
+// the same warranty on two items is two lines.
+pub data LineKey { item: Item, parent: Item? = none }
+
+pub type Quantity = Units where it >= 1
+
+// `added` is when the quantity last went up.
+pub data Line { quantity: Quantity, added: Tick }
+
+pub type Lines { pub readonly by_key: Map<LineKey, Line> = Map() }
+  // An add-on's item is in the cart, with at least as many units.
+  claim every key, line in @by_key {
+    if key.parent is some(item) {
+      @by_key.get(LineKey { item }) is some(parent) and line.quantity <= parent.quantity
+    }
+  }
+
+pub fn Lines.new() -> Lines { Lines {} }
+
+pub fn Lines.quantity(self, key: LineKey) -> Units { @by_key.get(key)?.quantity else 0 }
+
+// What a purchase limit counts: the product's units, over all sellers and personalizations.
+pub spec fn Lines.total(self, product: Str) -> Int {
+  @by_key.entry_list()
+    .sum(entry => if entry.key.item.product == product { Int(entry.value.quantity) } else { 0 })
+}
+
+pub fn Lines.units_of(self, product: Str) -> Int {
+  claim result == @total(product)
+
+  var units = 0
+  for key, line in @by_key {
+    if key.item.product == product { units += line.quantity }
+  }
+
+  units
+}
+
+pub type Refusal = over_limit | more_add_ons_than_items
+
+// Lowering a quantity is always allowed, even if a new limit is lower still. An item's add-ons are
+// lowered with it.
+pub fn Lines.set_quantity(edit self, key: LineKey, quantity: Quantity, limit: Units?, now: Tick) {
+  claim if succeeds { @quantity(key) == quantity } else { identical(self, old self) }
+
+  before = @quantity(key)
+  if key.parent is some(item) and quantity > @quantity(LineKey { item }) {
+    fail Refusal.more_add_ons_than_items
+  }
+
+  if quantity > before {
+    if limit is some(most) and @units_of(key.item.product) - before + quantity > most {
+      fail Refusal.over_limit
+    }
+
+    @by_key[key] = Line { quantity, added: now }
+    return
+  }
+
+  for other, edit line in @by_key {
+    if other.goes_with(key) { line.quantity = min(line.quantity, quantity) }
+  }
+}
+
+// Removes a line and its add-ons, and returns their keys.
+pub fn Lines.remove(edit self, key: LineKey) -> List<LineKey> {
+  claim not @by_key.has(key)
+
+  removed = @by_key.keys().filter(other => other.goes_with(key))
+  @by_key.retain((other, _) => not other.goes_with(key))
+  prove every other, line in @by_key { (old @by_key).get(other) == line }
+  removed
+}
+
+// Whether this is `line` itself, or one of its add-ons.
+fn LineKey.goes_with(self, line: LineKey) -> Bool {
+  self == line or (line.parent is none and @parent == line.item)
+}
