@@ -4,7 +4,7 @@
 import error
 import json { Json }
 import sql
-import server/auth
+import server/auth { Owner }
 import server/http { Staff }
 import server/members_sql
 import server/tables
@@ -63,3 +63,22 @@ pub fn all_products() -> sql.Rows<Product> { Products.readable() }
 pub fn editable_products(merchandiser: Merchandiser) -> sql.Writable<Products, sql.Everyone> {
   Products.whole().for_staff(merchandiser.staff)
 }
+
+// ## Carts
+
+pub type Carts {}
+
+Carts is tables.OfMember {
+  name = "cart"
+  member_column = "owner"
+}
+
+pub type CartLines {}
+
+CartLines is tables.OfMember {
+  name = "cart_line"
+  member_column = "owner"
+}
+
+pub fn cart(owner: Owner) -> sql.Writable<Carts> { Carts.writable(owner) }
+pub fn cart_lines(owner: Owner) -> sql.Writable<CartLines> { CartLines.writable(owner) }

@@ -28,5 +28,26 @@ pub Migrations is db.Schema {
     members_sql.create_table,
     session_sql.create_table,
     idempotency_sql.create_table,
+    db.step(
+      "create_cart",
+      """
+        create sequence tick;
+        create table cart (owner text primary key, changed_at timestamptz not null);
+        create table cart_line (
+          owner text not null references cart on delete cascade,
+          id text not null,
+          parent_id text,
+          product text not null references product,
+          seller text not null,
+          personalization text not null,
+          quantity bigint not null check (quantity >= 1),
+          added bigint not null,
+          position bigserial,
+          primary key (owner, id),
+          constraint add_on_has_item foreign key (owner, parent_id) references cart_line (owner, id)
+            deferrable initially deferred);
+        create index cart_line_by_parent on cart_line (owner, parent_id)
+        """,
+    ),
   ]
 }

@@ -11,6 +11,7 @@ import server/session
 import server/session_sql
 import ./access { Role }
 import ./account_routes
+import ./cart_routes
 import ./catalog_routes
 import ./database
 
@@ -20,6 +21,7 @@ fn add_routes(edit router: http.Router<Text>) {
 
   account_routes.add_routes(edit router)
   catalog_routes.add_routes(edit router)
+  cart_routes.add_routes(edit router)
   router.health("/healthz", () => true)
 }
 
@@ -31,6 +33,7 @@ pub fn main() {
 
   // Check the settings first, since a migration can't be undone.
   http_config.validate(host)
+  session.bearer_only()
 
   var opened = db.open_from_settings(db.all_read_committed())
   opened.migrate<database.Migrations>()

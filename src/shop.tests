@@ -43,3 +43,36 @@ pub fn hire(name: Str, role: Str) -> TestClient {
   expect sign_in("admin").put("/accounts/{joined.text_at("id")}/role", body).status() == 204
   as_user(name).with_login(joined)
 }
+
+pub fn limit_consoles(limit: Int) {
+  body = json.object().put("name", "Console").put("kind", "item").put("price_cents", 40000)
+  expect sign_in("admin")
+      .put("/products/console", body.put("purchase_limit", limit).finish())
+      .status()
+    == 200
+}
+
+pub fn put_line(
+  shopper: TestClient,
+  product: Str,
+  quantity: Int,
+  seller: Str = "acme",
+  personalization: Str = "",
+) -> Reply {
+  line = json.object().put("product", product).put("seller", seller).put("quantity", quantity)
+  shopper.put("/cart/lines", line.put("personalization", personalization).finish())
+}
+
+pub fn put_add_on(shopper: TestClient, product: Str, quantity: Int, item_id: Str) -> Reply {
+  line = json.object().put("product", product).put("seller", "acme").put("quantity", quantity)
+  shopper.put("/cart/lines", line.put("add_on_to", item_id).finish())
+}
+
+// The cart's lines, each like "2 mug".
+pub fn contents(shopper: TestClient) -> List<Text> {
+  cart = shopper.get("/cart")
+  List.filled_by(
+    cart.int_at("lines.size"),
+    i => "{cart.int_at("lines.{i}.quantity")} {cart.text_at("lines.{i}.product")}",
+  )
+}

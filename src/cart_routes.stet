@@ -1,0 +1,88 @@
+// Filling a cart. Each of these replies with the caller's whole cart.
+import error
+import json { Json }
+import server/db { Tx }
+import server/http { SignedIn }
+import server/verbs { Verbs }
+import ./access
+import ./cart_view { CartView }
+import ./carts { Cart }
+import ./lines { Item, LineKey, Quantity, Refusal }
+import ./products { Code, Product }
+
+pub fn add_routes(edit router: http.Router<Text>) {
+  router.query("GET /cart", show_cart)
+  router.change("PUT /cart/lines", set_line)
+  router.change("DELETE /cart/lines/:id", remove_line)
+}
+
+fn show_cart(shopper: SignedIn<Text>, edit tx: Tx) -> CartView {
+  cart = carts.load(edit tx, shopper.owner())
+  cart_view.show(edit tx, cart)
+}
+
+// ## Lines
+
+type Personalization = Text where it.char_count() <= 200
+
+data WantedLine is Json {
+  product: Code,
+  seller: Code,
+  personalization: Personalization = "",
+  add_on_to: Text?,  // The id of the item's line.
+  quantity: Quantity,
+}
+
+fn set_line(shopper: SignedIn<Text>, edit tx: Tx, wanted: WantedLine) -> CartView {
+  saved = carts.update(edit tx, shopper.owner(), (same, cart, now) => {
+    product = same.find<Product>(access.all_products(), wanted.product)
+      else fail error.new(422, "There's no such product.", code: "unknown_product")
+    if (product.kind is :add_on) != (wanted.add_on_to is not none) {
+      fail error.new(
+        422,
+        "An add-on needs add_on_to, and an item can't have it.",
+        code: "wrong_kind",
+      )
+    }
+
+    key = LineKey {
+      item: Item(wanted.product, wanted.seller, wanted.personalization),
+      parent: wanted.add_on_to.map(id => find_item(cart, id)),
+    }
+
+    cart.lines.set_quantity(key, wanted.quantity, product.purchase_limit, now) catch refusal {
+      fail line_error(refusal)
+    }
+  })
+
+  cart_view.show(edit tx, saved)
+}
+
+fn line_error(refusal: Refusal) -> error.Error {
+  match refusal {
+    :over_limit => error.conflict("That's over the product's purchase limit.", code: "over_limit")
+    :more_add_ons_than_items =>
+      error.conflict("Each add-on needs a unit of its item.", code: "more_add_ons_than_items")
+  }
+}
+
+fn remove_line(shopper: SignedIn<Text>, edit tx: Tx, id: Str) -> CartView {
+  saved = carts.update(edit tx, shopper.owner(), (_, cart, _) => {
+    _ = cart.lines.remove(error.found(find_line(cart, id)))
+  })
+
+  cart_view.show(edit tx, saved)
+}
+
+fn find_line(cart: Cart, id: Str) -> LineKey? {
+  for key, _ in cart.lines.by_key {
+    if carts.line_id(key) == id { return key }
+  }
+
+  none
+}
+
+fn find_item(cart: Cart, id: Str) -> Item {
+  if find_line(cart, id) is some(key) and key.parent is none { return key.item }
+  fail error.new(422, "add_on_to isn't an item in this cart.", code: "unknown_item")
+}

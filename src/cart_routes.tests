@@ -1,0 +1,67 @@
+import keys
+import tasks
+import server/scenarios { anonymous, kill, start }
+import ./shop { contents, put_add_on, put_line, sign_up, with_shop }
+
+with scenarios
+with Keys, keys.KeyChecks = shop.secrets()
+
+test "a line is set by product, seller and personalization, and outlasts a restart" {
+  with_shop(() => {
+    ann = sign_up("ann")
+    expect contents(ann) == [] and anonymous().get("/cart").status() == 401
+    _ = put_line(ann, "mug", 1)
+    _ = put_line(ann, "mug", 2, seller: "bolt")
+    _ = put_line(ann, "mug", 3, personalization: "Ann")
+    expect put_line(ann, "mug", 4).int_at("subtotal_cents") == 9000
+
+    kill()
+    start([])
+    expect contents(ann) == ["4 mug", "2 mug", "3 mug"]
+  })
+}
+
+test "a line that breaks a rule is refused" {
+  with_shop(() => {
+    ann = sign_up("ann")
+    console = put_line(ann, "console", 2).text_at("lines.0.id")
+    warranty = put_add_on(ann, "warranty", 1, console).text_at("lines.1.id")
+
+    expect put_line(ann, "mug", 0).status() == 400
+    expect put_line(ann, "jug", 1).text_at("error") == "unknown_product"
+    expect put_line(ann, "console", 1, personalization: "Ann").text_at("error") == "over_limit"
+    expect put_line(ann, "warranty", 1).text_at("error") == "wrong_kind"
+    expect put_add_on(ann, "mug", 1, console).text_at("error") == "wrong_kind"
+    expect put_add_on(ann, "warranty", 1, warranty).text_at("error") == "unknown_item"
+    expect put_add_on(ann, "warranty", 3, console).text_at("error") == "more_add_ons_than_items"
+    expect contents(ann) == ["2 console", "1 warranty"]
+  })
+}
+
+test "removing an item removes its warranty" {
+  with_shop(() => {
+    ann = sign_up("ann")
+    console = put_line(ann, "console", 1).text_at("lines.0.id")
+    expect put_add_on(ann, "warranty", 1, console).text_at("lines.1.add_on_to") == console
+    expect ann.delete("/cart/lines/{console}").status() == 200
+    expect contents(ann) == []
+    expect ann.delete("/cart/lines/{console}").status() == 404
+  })
+}
+
+test "two devices at once can't get past a limit" {
+  with_shop(() => {
+    ann = sign_up("ann")
+    statuses = tasks.map_index(4, i => put_line(ann, "console", 1, seller: "seller{i}").status())
+    expect statuses.sorted() == [200, 200, 409, 409]
+  })
+}
+
+test "a cart says when a lowered limit has left it over" {
+  with_shop(() => {
+    ann = sign_up("ann")
+    expect put_line(ann, "console", 2).json_at("lines.0.is_over_limit") == "false"
+    shop.limit_consoles(1)
+    expect ann.get("/cart").json_at("lines.0.is_over_limit") == "true"
+  })
+}

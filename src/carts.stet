@@ -1,0 +1,114 @@
+// Loads and saves carts. Every write to a cart holds the lock on its row in `cart`, so a cart's
+// edits and merges take turns.
+import codec
+import error
+import json
+import sha256
+import sql { Row }
+import server/auth { Owner }
+import server/db { Tx }
+import server/row
+import ./access
+import ./lines { Item, Line, LineKey, Lines, Quantity }
+import ./products { Code }
+import ./ticks { Tick }
+
+pub data Cart { lines: Lines = Lines() }
+
+// The same line has the same id in every cart, so an id still works after a merge.
+pub fn line_id(key: LineKey) -> Text { digest(json.encode((key.item, key.parent))) }
+
+fn digest(text: Str) -> Text { codec.hex(sha256.sha256(text)[..16]) }
+
+// An account's cart is made when it's first needed.
+pub fn lock(edit tx: Tx, owner: Owner) {
+  rows = access.cart(owner)
+  tx.execute("insert into {rows} (changed_at) values (now()) on conflict (owner) do nothing")
+  tx.must_change("update {rows} set changed_at = now()")
+}
+
+// Edits a cart under its lock, and returns it as it's saved.
+pub fn update(
+  edit tx: Tx,
+  owner: Owner,
+  change: fn(edit Tx, edit Cart, Tick) fails error.Error,
+) -> Cart {
+  lock(edit tx, owner)
+  now = row.required(tx.execute_one<Tick>("select nextval('tick')"))
+  before = load(edit tx, owner)
+  var cart = copy before
+  change(edit tx, edit cart, now)
+  save(edit tx, owner, before, cart)
+  cart
+}
+
+pub fn load(edit tx: Tx, owner: Owner) -> Cart { Cart { lines: load_lines(edit tx, owner) } }
+
+const max_lines = 500
+
+// Writes what differs from `before`.
+pub fn save(edit tx: Tx, owner: Owner, before: Cart, cart: Cart) {
+  if cart.lines.by_key.size > max_lines {
+    fail error.conflict("A cart holds at most {max_lines} lines.", code: "cart_full")
+  }
+
+  save_lines(edit tx, owner, before.lines, cart.lines)
+}
+
+// ## Lines
+
+data LineRow is Row {
+  id: Text,
+  parent_id: Text?,
+  product: Code,
+  seller: Code,
+  personalization: Text,
+  quantity: Quantity,
+  added: Tick,
+}
+
+fn LineRow.new(key: LineKey, line: Line) -> LineRow {
+  LineRow {
+    id: line_id(key),
+    parent_id: key.parent.map(item => line_id(LineKey { item })),
+    product: key.item.product,
+    seller: key.item.seller,
+    personalization: key.item.personalization,
+    quantity: line.quantity,
+    added: line.added,
+  }
+}
+
+fn LineRow.item(self) -> Item {
+  Item { product: @product, seller: @seller, personalization: @personalization }
+}
+
+fn load_lines(edit tx: Tx, owner: Owner) -> Lines {
+  rows = tx.all<LineRow>("""
+    select id, parent_id, product, seller, personalization, quantity, added
+    from {access.cart_lines(owner)} order by parent_id is not null, position
+    """)
+  items = Map.of(rows, stored => (copy stored.id, stored.item()))
+  var loaded = Lines()
+  for stored in rows {
+    key = LineKey { item: stored.item(), parent: stored.parent_id.map(id => copy items[id]) }
+    loaded.set_quantity(key, stored.quantity, none, stored.added) catch _ {
+      panic("a saved add-on has its item")
+    }
+  }
+
+  loaded
+}
+
+fn save_lines(edit tx: Tx, owner: Owner, before: Lines, after: Lines) {
+  rows = access.cart_lines(owner)
+  gone = before.by_key.keys().filter(key => not after.by_key.has(key)).map(line_id)
+  if not gone.is_empty() { tx.execute("delete from {rows} where id = any({gone})") }
+
+  changed = after.by_key.filter((key, line) => before.by_key.get(key) != line)
+  _ = tx.insert_all(
+    rows,
+    changed.map(LineRow.new),
+    on_conflict: "(owner, id) do update set quantity = excluded.quantity, added = excluded.added",
+  )
+}
