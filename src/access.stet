@@ -3,8 +3,10 @@
 
 import error
 import json { Json }
-import sql
+import sql { Row }
+import uuid
 import server/auth { Owner }
+import server/db { Tx }
 import server/http { Staff }
 import server/members_sql
 import server/tables
@@ -19,8 +21,20 @@ import ./products { Product }
 pub type Role = shopper | support | merchandiser | admin
 pub Role is Json
 
+data GuestRow is Row { owner: Text }
+
+// A bearer token is an account's session or a guest's. A guest's works only on the routes that ask
+// for that kind of caller.
 pub fn sign_in(request: http.SignInRequest) -> auth.SignIn<Text> {
-  members_sql.identify_caller(request, database.accounts)
+  member = members_sql.identify_caller(request, database.accounts)
+  if member is :known(_) | :down | :failed(_) { return member }
+
+  guest = auth.by_hash(request.bearer(), hash => {
+    found = Carts.whole().find_by_token<GuestRow>("guest_token_hash", hash) else return :unknown
+    :found(found.owner, Int(Role.shopper))
+  })
+
+  auth.restrict_to_routes_of_kind("guest_cart", guest)
 }
 
 fn check_role(staff: Staff<Text>, needed: Role) {
@@ -82,3 +96,17 @@ CartLines is tables.OfMember {
 
 pub fn cart(owner: Owner) -> sql.Writable<Carts> { Carts.writable(owner) }
 pub fn cart_lines(owner: Owner) -> sql.Writable<CartLines> { CartLines.writable(owner) }
+
+// ## Guests
+// A guest is no more than a cart and the token that opens it.
+
+const guest_prefix: Str = "guest:"
+
+pub fn is_guest(owner: Owner) -> Bool { owner.id.starts_with(guest_prefix) }
+
+pub fn add_guest(edit tx: Tx, token_hash: [u8; 32]) {
+  guest = http.any_owner("{guest_prefix}{uuid.v4(Random.bytes(16))}")
+  tx.execute(
+    "insert into {cart(guest)} (guest_token_hash, changed_at) values ({token_hash}, now())"
+  )
+}

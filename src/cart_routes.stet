@@ -1,8 +1,10 @@
 // Filling a cart. Each of these replies with the caller's whole cart.
 import error
 import json { Json }
+import server/auth
 import server/db { Tx }
-import server/http { SignedIn }
+import server/http { Anyone, SignedIn }
+import server/rate
 import server/verbs { Verbs }
 import ./access
 import ./cart_view { CartView }
@@ -11,9 +13,26 @@ import ./lines { Item, LineKey, Quantity, Refusal }
 import ./products { Code, Product }
 
 pub fn add_routes(edit router: http.Router<Text>) {
-  router.query("GET /cart", show_cart)
-  router.change("PUT /cart/lines", set_line)
-  router.change("DELETE /cart/lines/:id", remove_line)
+  router.change("POST /guests", add_guest)
+
+  // "_" is an account's session.
+  router.with(http.Options { caller_kinds: ["_", "guest_cart"] }, group => {
+    group.query("GET /cart", show_cart)
+    group.change("PUT /cart/lines", set_line)
+    group.change("DELETE /cart/lines/:id", remove_line)
+  })
+}
+
+type NewGuests {}
+
+NewGuests is http.Limit {
+  rate = rate.Rate { name: "new_guests", n: 3_600, per: 1h, burst: 3_600 }
+}
+
+fn add_guest(_: Anyone<NewGuests>, edit tx: Tx) -> http.Response {
+  token = auth.new_token()
+  access.add_guest(edit tx, token.hash)
+  http.json_with_token(201, "token", token)
 }
 
 fn show_cart(shopper: SignedIn<Text>, edit tx: Tx) -> CartView {

@@ -65,3 +65,15 @@ test "a cart says when a lowered limit has left it over" {
     expect ann.get("/cart").json_at("lines.0.is_over_limit") == "true"
   })
 }
+
+test "each guest has a cart of their own, and no account" {
+  with_shop(() => {
+    (first, second) = (shop.new_guest().client, shop.new_guest().client)
+    expect put_line(first, "mug", 2).status() == 200
+    expect contents(first) == ["2 mug"] and contents(second) == []
+    expect first.post("/sign-out", "").status() == 401
+
+    forger = anonymous().with_header("authorization", "Bearer {"0".repeat(32)}")
+    expect forger.get("/cart").status() == 401
+  })
+}

@@ -20,11 +20,16 @@ pub fn line_id(key: LineKey) -> Text { digest(json.encode((key.item, key.parent)
 
 fn digest(text: Str) -> Text { codec.hex(sha256.sha256(text)[..16]) }
 
-// An account's cart is made when it's first needed.
+// An account's cart is made when it's first needed. A guest's can go while its request waits here.
 pub fn lock(edit tx: Tx, owner: Owner) {
   rows = access.cart(owner)
-  tx.execute("insert into {rows} (changed_at) values (now()) on conflict (owner) do nothing")
-  tx.must_change("update {rows} set changed_at = now()")
+  if not access.is_guest(owner) {
+    tx.execute("insert into {rows} (changed_at) values (now()) on conflict (owner) do nothing")
+  }
+
+  if tx.execute_and_count("update {rows} set changed_at = now()") == 0 {
+    fail error.new(401, "This guest cart is gone.", code: "cart_gone")
+  }
 }
 
 // Edits a cart under its lock, and returns it as it's saved.

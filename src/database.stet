@@ -49,5 +49,11 @@ pub Migrations is db.Schema {
         create index cart_line_by_parent on cart_line (owner, parent_id)
         """,
     ),
+    db.step(
+      "add_guest_carts",
+      """
+        alter table cart add guest_token_hash bytea unique
+        """,
+    ),
   ]
 }

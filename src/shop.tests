@@ -44,6 +44,13 @@ pub fn hire(name: Str, role: Str) -> TestClient {
   as_user(name).with_login(joined)
 }
 
+pub data Guest { client: TestClient, token: Text }
+
+pub fn new_guest() -> Guest {
+  token = anonymous().post("/guests", "").text_at("token")
+  Guest { client: as_user("guest").with_header("authorization", "Bearer {token}"), token }
+}
+
 pub fn limit_consoles(limit: Int) {
   body = json.object().put("name", "Console").put("kind", "item").put("price_cents", 40000)
   expect sign_in("admin")
