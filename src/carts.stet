@@ -97,9 +97,7 @@ fn load_lines(edit tx: Tx, owner: Owner) -> Lines {
   var loaded = Lines()
   for stored in rows {
     key = LineKey { item: stored.item(), parent: stored.parent_id.map(id => copy items[id]) }
-    loaded.set_quantity(key, stored.quantity, none, stored.added) catch _ {
-      panic("a saved add-on has its item")
-    }
+    loaded.insert(key, Line { quantity: stored.quantity, added: stored.added })
   }
 
   loaded

@@ -51,6 +51,20 @@ pub fn Lines.units_of(self, product: Str) -> Int {
   units
 }
 
+// Adds a line that was saved or merged. An item has to go in before its add-ons.
+pub fn Lines.insert(edit self, key: LineKey, line: Line) {
+  require not @by_key.has(key)
+  require if key.parent is some(item) { line.quantity <= @quantity(LineKey { item }) }
+
+  claim every product: Text {
+    @total(product)
+      == (old self).total(product)
+        + if product == key.item.product { Int(line.quantity) } else { 0 }
+  }
+
+  @by_key[key] = line
+}
+
 pub type Refusal = over_limit | more_add_ons_than_items
 
 // Lowering a quantity is always allowed, even if a new limit is lower still. An item's add-ons are

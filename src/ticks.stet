@@ -5,3 +5,14 @@ import sql { Row }
 // server it came through, so no clocks are compared and two actions never tie.
 pub type Tick = distinct Int
 pub Tick is Row
+
+// When something was last added, given when each cart that holds it added it.
+pub fn later(saved: Tick?, guest: Tick?) -> Tick {
+  match (saved, guest) {
+    (some(a), some(b)) => max(a, b)
+    (some(only), none) | (none, some(only)) => only
+    (none, none) => panic("one of the carts holds it")
+  }
+}
+
+pub fn stays_removed(added: Tick, removed: Tick?) -> Bool { removed is some(at) and at > added }

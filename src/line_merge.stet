@@ -1,0 +1,168 @@
+// Merges two carts' lines, and says why each ended up as it did.
+import ./lines { Line, LineKey, Lines }
+import ./products { Units }
+import ./ticks { Tick }
+
+pub data Sources {
+  saved: Lines,
+  guest: Lines,
+  removed: Map<LineKey, Tick> = Map(),  // When each line was last removed, from either cart.
+  limits: Map<Text, Units> = Map(),     // By product.
+}
+
+pub type Reason = kept | added | combined | stays_removed | limited | item_gone | fewer_items
+
+pub data Merged { lines: Lines, reasons: Map<LineKey, Reason> }
+
+pub fn merge(from: Sources) -> Merged {
+  // No line gets more than the larger of its two quantities.
+  claim every key: LineKey { result.lines.quantity(key) <= from.larger(key) }
+
+  // It gets all of that, unless it was removed, its product's limit is used up, or it's an add-on
+  // and already has one for each unit of its item.
+  claim every key: LineKey {
+    result.lines.quantity(key) == from.larger(key)
+      or from.was_removed_last(key)
+      or from.limit_is_used_up(result.lines, key)
+      or matches_its_item(result.lines, key)
+  }
+
+  claim every product, limit in from.limits { result.lines.total(product) <= limit }
+  claim every key: LineKey {
+    if from.was_removed_last(key) { not result.lines.by_key.has(key) }
+  }
+
+  // Every line of either cart has a reason, and it's a true one.
+  claim every key: LineKey {
+    if from.larger(key) > 0 {
+      result.reasons.get(key) is some(reason) and from.explains(reason, result.lines, key)
+    }
+  }
+
+  var merged = Merged { lines: Lines(), reasons: Map() }
+
+  // Where lines compete for a limit, the shopper's latest choice is served first.
+  keys = from.keys().sorted_by(key => from.last_added(key)).reversed()
+  prove every key: LineKey {
+    if from.larger(key) > 0 { keys.has(key) }
+  }
+
+  for at, key in keys {
+    invariant merged.is_right_so_far(from)
+    invariant every done in keys[..at] {
+      if done.parent is none { merged.reasons.has(done) }
+    }
+
+    if key.parent is none { merged.settle(from, key) }
+  }
+
+  for at, key in keys {
+    invariant merged.is_right_so_far(from)
+    invariant every item in keys {
+      if item.parent is none { merged.reasons.has(item) }
+    }
+
+    invariant every done in keys[..at] { merged.reasons.has(done) }
+
+    if key.parent is not none { merged.settle(from, key) }
+  }
+
+  merged
+}
+
+fn Merged.settle(edit self, from: Sources, key: LineKey) {
+  require not @reasons.has(key)
+  require if key.parent is some(item) { @reasons.has(LineKey { item }) }
+  proved require @is_right_so_far(from)
+
+  claim @is_right_so_far(from)
+  claim every other: LineKey {
+    @reasons.has(other) == (other == key or (old @reasons).has(other))
+  }
+
+  (quantity, reason) = from.decide(@lines, key)
+  if quantity > 0 {
+    @lines.insert(key, Line { quantity, added: from.last_added(key) })
+  }
+
+  @reasons[key] = reason
+}
+
+// Returns a line's quantity, given the lines that are settled already.
+fn Sources.decide(self, settled: Lines, key: LineKey) -> (Units, Reason) {
+  if ticks.stays_removed(@last_added(key), @removed.get(key)) { return (0, :stays_removed) }
+
+  (in_saved, in_guest) = (@saved.quantity(key), @guest.quantity(key))
+  var quantity: Units = max(in_saved, in_guest)
+  var reason: Reason = if in_guest == 0 {
+    :kept
+  } else if in_saved == 0 {
+    :added
+  } else {
+    :combined
+  }
+
+  if key.parent is some(item) {
+    items = settled.quantity(LineKey { item })
+    if items == 0 { return (0, :item_gone) }
+    if items < quantity { (quantity, reason) = (items, :fewer_items) }
+  }
+
+  if @limits.get(key.item.product) is some(limit) {
+    left = limit - settled.units_of(key.item.product)
+    if left < quantity { return (left, :limited) }
+  }
+
+  (quantity, reason)
+}
+
+fn Sources.keys(self) -> List<LineKey> {
+  @saved.by_key.keys() + @guest.by_key.keys().filter(key => not @saved.by_key.has(key))
+}
+
+fn Sources.last_added(self, key: LineKey) -> Tick {
+  ticks.later(@saved.by_key.get(key)?.added, @guest.by_key.get(key)?.added)
+}
+
+// ## The terms of the claims
+
+spec fn Sources.larger(self, key: LineKey) -> Int {
+  max(@saved.quantity(key), @guest.quantity(key))
+}
+
+spec fn Sources.was_removed_last(self, key: LineKey) -> Bool {
+  @removed.get(key) is some(removal)
+    and (if @saved.by_key.get(key) is some(line) { line.added < removal })
+    and (if @guest.by_key.get(key) is some(line) { line.added < removal })
+}
+
+spec fn Sources.limit_is_used_up(self, merged: Lines, key: LineKey) -> Bool {
+  @limits.get(key.item.product) is some(limit) and merged.total(key.item.product) == limit
+}
+
+spec fn matches_its_item(merged: Lines, key: LineKey) -> Bool {
+  key.parent is some(item) and merged.quantity(key) == merged.quantity(LineKey { item })
+}
+
+spec fn Sources.explains(self, reason: Reason, merged: Lines, key: LineKey) -> Bool {
+  (in_saved, in_guest, quantity) =
+    (@saved.quantity(key), @guest.quantity(key), merged.quantity(key))
+  match reason {
+    :kept => in_guest == 0 and quantity == in_saved
+    :added => in_saved == 0 and quantity == in_guest
+    :combined => in_saved > 0 and in_guest > 0 and quantity == @larger(key)
+    :stays_removed => quantity == 0 and @was_removed_last(key)
+    :limited => quantity < @larger(key) and @limit_is_used_up(merged, key)
+    :item_gone => quantity == 0 and matches_its_item(merged, key)
+    :fewer_items => 0 < quantity < @larger(key) and matches_its_item(merged, key)
+  }
+}
+
+spec fn Merged.is_right_so_far(self, from: Sources) -> Bool {
+  (every key, _ in @lines.by_key { @reasons.has(key) and not from.was_removed_last(key) })
+    and (every key, reason in @reasons { from.explains(reason, @lines, key) })
+    and (every key, _ in @reasons {
+      if key.parent is some(item) { @reasons.has(LineKey { item }) }
+    })
+    and (every product, limit in from.limits { @lines.total(product) <= limit })
+}
