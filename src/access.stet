@@ -94,8 +94,16 @@ CartLines is tables.OfMember {
   member_column = "owner"
 }
 
+pub type Removals {}
+
+Removals is tables.OfMember {
+  name = "removal"
+  member_column = "owner"
+}
+
 pub fn cart(owner: Owner) -> sql.Writable<Carts> { Carts.writable(owner) }
 pub fn cart_lines(owner: Owner) -> sql.Writable<CartLines> { CartLines.writable(owner) }
+pub fn removals(owner: Owner) -> sql.Writable<Removals> { Removals.writable(owner) }
 
 // ## Guests
 // A guest is no more than a cart and the token that opens it.
@@ -110,3 +118,23 @@ pub fn add_guest(edit tx: Tx, token_hash: [u8; 32]) {
     "insert into {cart(guest)} (guest_token_hash, changed_at) values ({token_hash}, now())"
   )
 }
+
+// Whoever has a guest's token may act as that guest. This waits for the cart's lock, and returns
+// none if another merge has taken the cart by then.
+pub fn lock_guest(edit tx: Tx, token_hash: [u8; 32]) -> Owner? {
+  found = try Carts.whole().any_owner_lookup_in<GuestRow>(edit tx, "guest_token_hash", token_hash)
+  guest = http.any_owner(found.owner)
+  _ = try tx.one<Text>("select owner from {cart(guest)} for update")
+  guest
+}
+
+// ## Merges
+
+pub type Merges {}
+
+Merges is tables.OfMember {
+  name = "cart_merge"
+  member_column = "owner"
+}
+
+pub fn merges(account: Owner) -> sql.Writable<Merges> { Merges.writable(account) }

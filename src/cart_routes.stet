@@ -11,6 +11,7 @@ import ./cart_view { CartView }
 import ./carts { Cart }
 import ./lines { Item, LineKey, Quantity, Refusal }
 import ./products { Code, Product }
+import ./removals
 
 pub fn add_routes(edit router: http.Router<Text>) {
   router.change("POST /guests", add_guest)
@@ -86,8 +87,9 @@ fn line_error(refusal: Refusal) -> error.Error {
 }
 
 fn remove_line(shopper: SignedIn<Text>, edit tx: Tx, id: Str) -> CartView {
-  saved = carts.update(edit tx, shopper.owner(), (_, cart, _) => {
-    _ = cart.lines.remove(error.found(find_line(cart, id)))
+  saved = carts.update(edit tx, shopper.owner(), (same, cart, now) => {
+    gone = cart.lines.remove(error.found(find_line(cart, id)))
+    removals.record(edit same, shopper.owner(), gone.map(carts.line_id), now)
   })
 
   cart_view.show(edit tx, saved)

@@ -17,7 +17,7 @@ test "a line is set by product, seller and personalization, and outlasts a resta
 
     kill()
     start([])
-    expect contents(ann) == ["4 mug", "2 mug", "3 mug"]
+    expect contents(ann) == ["4 mug", "3 mug", "2 mug"]
   })
 }
 

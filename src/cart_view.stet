@@ -3,7 +3,6 @@ import json { Json }
 import server/db { Tx }
 import ./carts { Cart }
 import ./catalog
-import ./lines { LineKey }
 
 pub data CartView is Json { lines: List<LineView>, subtotal_cents: Int }
 
@@ -22,7 +21,7 @@ pub data LineView {
 pub fn show(edit tx: Tx, cart: Cart) -> CartView {
   known = catalog.load(edit tx, [cart])
   CartView {
-    lines: cart.lines.by_key.map((key, line) => {
+    lines: cart.lines.keys_in_order().map(key => {
       product = known.products[key.item.product]
       LineView {
         id: carts.line_id(key),
@@ -30,8 +29,8 @@ pub fn show(edit tx: Tx, cart: Cart) -> CartView {
         name: product.name,
         seller: key.item.seller,
         personalization: key.item.personalization,
-        add_on_to: key.parent.map(item => carts.line_id(LineKey { item })),
-        quantity: line.quantity,
+        add_on_to: carts.parent_id(key),
+        quantity: cart.lines.quantity(key),
         price_cents: product.price_cents,
         is_over_limit: product.purchase_limit is some(limit)
           and cart.lines.units_of(product.id) > limit,

@@ -18,6 +18,8 @@ pub data Cart { lines: Lines = Lines() }
 // The same line has the same id in every cart, so an id still works after a merge.
 pub fn line_id(key: LineKey) -> Text { digest(json.encode((key.item, key.parent))) }
 
+pub fn parent_id(key: LineKey) -> Text? { key.parent.map(item => line_id(LineKey { item })) }
+
 fn digest(text: Str) -> Text { codec.hex(sha256.sha256(text)[..16]) }
 
 // An account's cart is made when it's first needed. A guest's can go while its request waits here.
@@ -75,7 +77,7 @@ data LineRow is Row {
 fn LineRow.new(key: LineKey, line: Line) -> LineRow {
   LineRow {
     id: line_id(key),
-    parent_id: key.parent.map(item => line_id(LineKey { item })),
+    parent_id: parent_id(key),
     product: key.item.product,
     seller: key.item.seller,
     personalization: key.item.personalization,
@@ -91,7 +93,7 @@ fn LineRow.item(self) -> Item {
 fn load_lines(edit tx: Tx, owner: Owner) -> Lines {
   rows = tx.all<LineRow>("""
     select id, parent_id, product, seller, personalization, quantity, added
-    from {access.cart_lines(owner)} order by parent_id is not null, position
+    from {access.cart_lines(owner)} order by parent_id is not null
     """)
   items = Map.of(rows, stored => (copy stored.id, stored.item()))
   var loaded = Lines()

@@ -3,7 +3,7 @@ import server/db { Tx }
 import ./access
 import ./carts { Cart }
 import ./lines { Lines }
-import ./products { Product }
+import ./products { Product, Units }
 
 // Nothing is deleted from the catalog, so this has all that those carts name.
 pub data Catalog { products: Map<Text, Product> }
@@ -16,4 +16,8 @@ pub fn load(edit tx: Tx, of: [Cart]) -> Catalog {
 
 pub fn Catalog.subtotal_cents(self, of: Lines) -> Int {
   of.by_key.map((key, line) => Int(line.quantity) * @products[key.item.product].price_cents).sum()
+}
+
+pub fn Catalog.limits(self) -> Map<Text, Units> {
+  Map.of_pairs(@products.filter_map((id, product) => some((copy id, try product.purchase_limit))))
 }

@@ -42,7 +42,6 @@ pub Migrations is db.Schema {
           personalization text not null,
           quantity bigint not null check (quantity >= 1),
           added bigint not null,
-          position bigserial,
           primary key (owner, id),
           constraint add_on_has_item foreign key (owner, parent_id) references cart_line (owner, id)
             deferrable initially deferred);
@@ -53,6 +52,23 @@ pub Migrations is db.Schema {
       "add_guest_carts",
       """
         alter table cart add guest_token_hash bytea unique
+        """,
+    ),
+    db.step(
+      "create_merge",
+      """
+        create table removal (
+          owner text not null references cart on delete cascade,
+          subject text not null,
+          removed bigint not null,
+          primary key (owner, subject));
+        create table cart_merge (
+          id bigserial primary key,
+          owner text not null references cart,
+          guest_token_hash bytea not null unique,
+          merged_at timestamptz not null,
+          explanation jsonb not null);
+        create index cart_merge_by_owner on cart_merge (owner, id)
         """,
     ),
   ]

@@ -6,6 +6,7 @@ import ./ticks { Tick }
 
 // What's being bought. The personalization is "" if there's none.
 pub data Item is Json { product: Code, seller: Code, personalization: Text }
+pub Item is Ordered
 
 // Case counts, since it would be engraved as it's typed. The spaces at the ends don't, and nor does
 // how a keyboard encodes an accent.
@@ -33,6 +34,12 @@ pub type Lines { pub readonly by_key: Map<LineKey, Line> = Map() }
 pub fn Lines.new() -> Lines { Lines {} }
 
 pub fn Lines.quantity(self, key: LineKey) -> Units { @by_key.get(key)?.quantity else 0 }
+
+// Returns the items by product, seller and personalization, each followed by its add-ons.
+pub fn Lines.keys_in_order(self) -> List<LineKey> {
+  @by_key.keys()
+    .sorted_by(key => (copy (key.parent else key.item), key.parent is not none, copy key.item))
+}
 
 // What a purchase limit counts: the product's units, over all sellers and personalizations.
 pub spec fn Lines.total(self, product: Str) -> Int {

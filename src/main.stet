@@ -14,6 +14,7 @@ import ./account_routes
 import ./cart_routes
 import ./catalog_routes
 import ./database
+import ./merge_routes
 
 fn add_routes(edit router: http.Router<Text>) {
   // A write sets something to a value, so it's safe to send again without a key.
@@ -22,6 +23,7 @@ fn add_routes(edit router: http.Router<Text>) {
   account_routes.add_routes(edit router)
   catalog_routes.add_routes(edit router)
   cart_routes.add_routes(edit router)
+  merge_routes.add_routes(edit router)
   router.health("/healthz", () => true)
 }
 

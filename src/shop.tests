@@ -83,3 +83,14 @@ pub fn contents(shopper: TestClient) -> List<Text> {
     i => "{cart.int_at("lines.{i}.quantity")} {cart.text_at("lines.{i}.product")}",
   )
 }
+
+pub fn merge(shopper: TestClient, guest: Guest) -> Reply {
+  shopper.post("/merges", json.object().put("guest_token", guest.token).finish())
+}
+
+pub fn messages(merged: Reply) -> List<Text> {
+  List.filled_by(
+    merged.int_at("merge.changes.size"),
+    i => merged.text_at("merge.changes.{i}.message"),
+  )
+}

@@ -1,0 +1,75 @@
+// What a merge did, in fields for programs and in a sentence for shoppers and support agents. It's
+// saved as it was given, so later changes to the catalog don't alter it.
+import json { Json }
+import ./carts
+import ./catalog { Catalog }
+import ./line_merge
+import ./lines { Item, LineKey }
+
+pub data Explanation { changes: List<Change> }
+pub Explanation is Json { is_saved = true }
+
+pub type Change = line(LineChange)
+pub Change is Json { tag = :member("about") }
+
+// ## Lines
+
+pub data LineChange {
+  reason: line_merge.Reason,
+  message: Text,
+  line_id: Text,
+  item: Item,
+  add_on_to: Text?,
+  saved_quantity: Int,
+  guest_quantity: Int,
+  quantity: Int,
+}
+
+// Lists every line, apart from those that only the saved cart had and that are as they were.
+pub fn of_lines(
+  from: line_merge.Sources,
+  merged: line_merge.Merged,
+  known: Catalog,
+) -> List<Change> {
+  merged.reasons.filter_map((key, reason) => {
+    (saved_quantity, guest_quantity) = (from.saved.quantity(key), from.guest.quantity(key))
+    quantity = merged.lines.quantity(key)
+    cut = if quantity == 0 {
+      "left out"
+    } else {
+      "cut from {max(saved_quantity, guest_quantity)} to {quantity}"
+    }
+
+    outcome = match reason {
+      :kept => return none
+      :added => "{quantity} added from the guest cart"
+      :combined => "the saved cart had {saved_quantity} and the guest cart had {guest_quantity}, so the quantity is {quantity}"
+      :stays_removed => "{cut}, because it was removed after it was last added"
+      :limited =>
+        "{cut}, because this product is limited to {from.limits[key.item.product]} in a cart"
+      :item_gone => "{cut}, because its item was left out"
+      :fewer_items => "{cut}, to match its item's quantity"
+    }
+
+    Change.line(LineChange {
+      reason,
+      message: "{describe_line(key, known)}: {outcome}.",
+      line_id: carts.line_id(key),
+      item: key.item,
+      add_on_to: carts.parent_id(key),
+      saved_quantity,
+      guest_quantity,
+      quantity,
+    })
+  })
+}
+
+fn describe_line(key: LineKey, known: Catalog) -> Text {
+  parent = key.parent else return describe_item(key.item, known)
+  "{describe_item(key.item, known)}, for {describe_item(parent, known)}"
+}
+
+fn describe_item(item: Item, known: Catalog) -> Text {
+  words = if item.personalization.is_empty() { "" } else { " ({item.personalization})" }
+  "{known.products[item.product].name}{words} from {item.seller}"
+}

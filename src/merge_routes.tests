@@ -1,0 +1,100 @@
+import keys
+import server/scenarios { TestClient, anonymous }
+import ./shop { contents, merge, messages, new_guest, put_add_on, put_line, sign_up, with_shop }
+
+with scenarios
+with Keys, keys.KeyChecks = shop.secrets()
+
+test "the shopper gets one cart, and an explanation of every change" {
+  with_shop(() => {
+    (ann, guest) = (sign_up("ann"), new_guest())
+    console = put_line(ann, "console", 2).text_at("lines.0.id")
+    _ = put_add_on(ann, "warranty", 2, console)
+    _ = put_line(ann, "mug", 2)
+    _ = put_line(ann, "mug", 7, seller: "bolt")
+    _ = put_line(guest.client, "mug", 3)
+    _ = put_line(guest.client, "console", 1, personalization: "Ann")
+
+    reply = merge(ann, guest)
+    expect messages(reply) == [
+      "Console (Ann) from acme: 1 added from the guest cart.",
+      "Mug from acme: the saved cart had 2 and the guest cart had 3, so the quantity is 3.",
+      "Console from acme: cut from 2 to 1, because this product is limited to 2 in a cart.",
+      "Warranty from acme, for Console from acme: cut from 2 to 1, to match its item's quantity.",
+    ]
+    expect contents(ann) == ["1 console", "1 warranty", "1 console", "3 mug", "7 mug"]
+    expect reply.json_at("cart") == ann.get("/cart").body
+    expect guest.client.get("/cart").status() == 401
+  })
+}
+
+test "repeating a merge changes nothing, even after the cart has been edited" {
+  with_shop(() => {
+    (ann, guest) = (sign_up("ann"), new_guest())
+    _ = put_line(guest.client, "mug", 5)
+    first = merge(ann, guest)
+    _ = put_line(ann, "mug", 1)
+
+    again = merge(ann, guest)
+    expect first.json_at("is_repeat") == "false" and again.json_at("is_repeat") == "true"
+    expect again.json_at("merge") == first.json_at("merge")
+    expect again.int_at("cart.lines.0.quantity") == 1 and contents(ann) == ["1 mug"]
+  })
+}
+
+test "a guest cart goes into one account, and never into a guest's" {
+  with_shop(() => {
+    guest = new_guest()
+    expect merge(anonymous(), guest).status() == 401
+    expect merge(new_guest().client, guest).status() == 401
+    expect messages(merge(sign_up("ann"), guest)) == []
+    expect merge(sign_up("bo"), guest).text_at("error") == "unknown_guest"
+  })
+}
+
+fn add_and_remove_console(shopper: TestClient) {
+  id = put_line(shopper, "console", 1).text_at("lines.0.id")
+  expect shopper.delete("/cart/lines/{id}").status() == 200
+}
+
+test "an item that was removed from either cart stays removed, and its warranty goes too" {
+  with_shop(() => {
+    (ann, guest) = (sign_up("ann"), new_guest())
+    (holder, remover) = if each(true, false) { (ann, guest.client) } else { (guest.client, ann) }
+    _ = put_add_on(holder, "warranty", 1, put_line(holder, "console", 1).text_at("lines.0.id"))
+    add_and_remove_console(remover)
+
+    expect messages(merge(ann, guest)) == [
+      "Console from acme: left out, because it was removed after it was last added.",
+      "Warranty from acme, for Console from acme: left out, because its item was left out.",
+    ]
+    expect contents(ann) == []
+  })
+}
+
+test "an item that's added again comes back, but not the warranty that was removed with it" {
+  with_shop(() => {
+    (ann, guest) = (sign_up("ann"), new_guest())
+    for shopper in [ann, guest.client] {
+      _ = put_add_on(shopper, "warranty", 1, put_line(shopper, "console", 1).text_at("lines.0.id"))
+    }
+
+    add_and_remove_console(guest.client)
+    _ = put_line(guest.client, "console", 1)
+    _ = merge(ann, guest)
+    expect contents(ann) == ["1 console"]
+  })
+}
+
+test "a removal on one device holds against another's guest cart, whichever is merged first" {
+  with_shop(() => {
+    (ann, laptop, phone, tablet) = (sign_up("ann"), new_guest(), new_guest(), new_guest())
+    add_and_remove_console(tablet.client)  // This older removal mustn't replace the phone's.
+    _ = put_line(laptop.client, "console", 1)
+    add_and_remove_console(phone.client)
+
+    order = if each(true, false) { [phone, tablet, laptop] } else { [laptop, tablet, phone] }
+    for guest in order { expect merge(ann, guest).status() == 200 }
+    expect contents(ann) == []
+  })
+}

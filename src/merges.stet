@@ -1,0 +1,68 @@
+// Merges a guest's cart into an account's. It's all one transaction, which also uses up the guest
+// cart and records the merge, so it happens exactly once.
+import error
+import json
+import sha256
+import sql { Row }
+import server/auth { Owner }
+import server/db { Tx }
+import server/row
+import ./access
+import ./carts { Cart }
+import ./catalog
+import ./explanation { Explanation }
+import ./line_merge
+import ./removals
+
+pub data Merge is Row { id: Int, merged_at: Moment, explanation: json.AsText<Explanation> }
+
+pub data Outcome { merge: Merge, cart: Cart, is_repeat: Bool }
+
+// The account's cart is always locked before the guest's, so two merges can't deadlock.
+pub fn merge(edit tx: Tx, account: Owner, guest_token: Str) -> Outcome {
+  token_hash = sha256.sha256(guest_token)
+  history = access.merges(account)
+
+  carts.lock(edit tx, account)
+  saved = carts.load(edit tx, account)
+  earlier = tx.one<Merge>(
+    "select id, merged_at, explanation from {history} where guest_token_hash = {token_hash}"
+  )
+  if earlier is some(first) {
+    return Outcome { merge: first, cart: saved, is_repeat: true }
+  }
+
+  guest = access.lock_guest(edit tx, token_hash)
+    else fail error.new(404, "There's no such guest cart.", code: "unknown_guest")
+  guest_cart = carts.load(edit tx, guest)
+  removals.inherit(edit tx, account, guest)
+  (cart, explained) = combine(edit tx, account, saved, guest_cart)
+
+  carts.save(edit tx, account, saved, cart)
+  tx.must_change("delete from {access.cart(guest)}")
+  recorded = row.required(tx.execute_one<Merge>("""
+    insert into {history} (guest_token_hash, merged_at, explanation)
+    values ({token_hash}, now(), {json.AsText(explained)})
+    returning id, merged_at, explanation
+    """))
+
+  Outcome { merge: recorded, cart, is_repeat: false }
+}
+
+// Looks up what the rules need, and applies them.
+fn combine(edit tx: Tx, account: Owner, saved: Cart, guest: Cart) -> (Cart, Explanation) {
+  known = catalog.load(edit tx, [saved, guest])
+
+  line_keys = saved.lines.by_key.keys() + guest.lines.by_key.keys()
+  line_sources = line_merge.Sources {
+    saved: saved.lines,
+    guest: guest.lines,
+    removed: removals.find(edit tx, account, line_keys, carts.line_id),
+    limits: known.limits(),
+  }
+
+  merged = line_merge.merge(line_sources)
+
+  changes = explanation.of_lines(line_sources, merged, known)
+  (Cart { lines: merged.lines }, Explanation { changes })
+}
