@@ -63,6 +63,16 @@ pub Merchandiser is verbs.Caller<Text> {
   }
 }
 
+pub check Agent { staff: Staff<Text> }
+
+pub Agent is verbs.Caller<Text> {
+  checks = ["support"]
+  fn admit(take by: Staff<Text>, _given: (), edit _tx: NoDatabase) -> Agent {
+    check_role(by, :support)
+    Agent { staff: by }
+  }
+}
+
 // ## The catalog
 
 pub type Products {}
@@ -138,3 +148,7 @@ Merges is tables.OfMember {
 }
 
 pub fn merges(account: Owner) -> sql.Writable<Merges> { Merges.writable(account) }
+
+pub fn merges_for_support(agent: Agent) -> sql.Rows<Merges> {
+  Merges.whole().for_staff(agent.staff).read_only()
+}

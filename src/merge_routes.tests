@@ -98,3 +98,29 @@ test "a removal on one device holds against another's guest cart, whichever is m
     expect contents(ann) == []
   })
 }
+
+test "the shopper and support agents read the same explanation later, and nobody else does" {
+  with_shop(() => {
+    (ann, guest, sue) = (sign_up("ann"), new_guest(), shop.hire("sue", "support"))
+    _ = merge(ann, new_guest())
+    _ = merge(sign_up("bo"), new_guest())
+    _ = put_line(guest.client, "console", 2)
+    shop.limit_consoles(1)
+    reply = merge(ann, guest)
+    shop.limit_consoles(9)
+
+    id = reply.int_at("merge.id")
+    expect ann.get("/merges/{id}").body == reply.json_at("merge")
+    expect sue.get("/support/merges/{id}").body == reply.json_at("merge")
+    for page in [ann.get("/merges"), sue.get("/support/merges?account=ann")] {
+      expect page.int_at("items.size") == 2 and page.int_at("items.0.id") == id
+    }
+
+    expect sue.get("/support/merges?account=nobody").status() == 404
+    for other in [shop.sign_in("bo"), shop.hire("mel", "merchandiser")] {
+      expect other.get("/merges/{id}").status() == 404
+      expect other.get("/support/merges/{id}").status() == 403
+      expect other.get("/support/merges?account=ann").status() == 403
+    }
+  })
+}
