@@ -1,4 +1,5 @@
 import keys
+import tasks
 import server/scenarios { TestClient, anonymous }
 import ./shop { contents, merge, messages, new_guest, put_add_on, put_line, sign_up, with_shop }
 
@@ -122,5 +123,55 @@ test "the shopper and support agents read the same explanation later, and nobody
       expect other.get("/support/merges/{id}").status() == 403
       expect other.get("/support/merges?account=ann").status() == 403
     }
+  })
+}
+
+// ## Races and faults
+
+test "when tabs and accounts merge one guest cart at once, it's merged once" {
+  with_shop(() => {
+    (shoppers, guest) = ([sign_up("ann"), sign_up("bo")], new_guest())
+    _ = put_line(guest.client, "mug", 2)
+    statuses = tasks.map_index(4, i => merge(shoppers[i % 2], guest).status())
+    expect statuses.sorted() == [200, 200, 404, 404]
+    expect shoppers.flat_map(shopper => contents(shopper)) == ["2 mug"]
+    expect shoppers.sum(shopper => shopper.get("/merges").int_at("items.size")) == 1
+  })
+}
+
+test "guest carts that are merged at once share one limit" {
+  with_shop(() => {
+    (ann, guests) = (sign_up("ann"), [new_guest(), new_guest(), new_guest()])
+    for i, guest in guests {
+      _ = put_line(guest.client, "console", 1, seller: "seller{i}")
+    }
+
+    expect tasks.map_index(3, i => merge(ann, guests[i]).status()) == [200, 200, 200]
+    expect contents(ann) == ["1 console", "1 console"]
+  })
+}
+
+test "a guest's edit during the merge is either merged or refused" {
+  set_time_limit(5m)
+  with_shop(() => {
+    (ann, guest) = (sign_up("ann"), new_guest())
+    statuses = simulate(only: [], () => tasks.map_index(2, i => {
+      if i == 0 { merge(ann, guest).status() } else { put_line(guest.client, "mug", 1).status() }
+    }))
+
+    expect statuses == if contents(ann) == ["1 mug"] { [200, 200] } else { [200, 401] }
+  })
+}
+
+test "a merge that's retried after a fault is done once" {
+  set_time_limit(5m)
+  with_shop(() => {
+    (ann, guest) = (sign_up("ann"), new_guest())
+    _ = put_line(ann, "mug", 1)
+    _ = put_line(guest.client, "mug", 2)
+    _ = simulate(() => merge(ann, guest))
+
+    expect merge(ann, guest).int_at("merge.changes.0.saved_quantity") == 1
+    expect contents(ann) == ["2 mug"] and ann.get("/merges").int_at("items.size") == 1
   })
 }
