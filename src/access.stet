@@ -11,6 +11,7 @@ import server/http { Staff }
 import server/members_sql
 import server/tables
 import server/verbs { NoDatabase }
+import ./coupons { Coupon }
 import ./database
 import ./products { Product }
 
@@ -88,6 +89,19 @@ pub fn editable_products(merchandiser: Merchandiser) -> sql.Writable<Products, s
   Products.whole().for_staff(merchandiser.staff)
 }
 
+pub type Coupons {}
+
+Coupons is tables.Unowned {
+  name = "coupon"
+  Public = Coupon
+}
+
+pub fn all_coupons() -> sql.Rows<Coupon> { Coupons.readable() }
+
+pub fn editable_coupons(merchandiser: Merchandiser) -> sql.Writable<Coupons, sql.Everyone> {
+  Coupons.whole().for_staff(merchandiser.staff)
+}
+
 // ## Carts
 
 pub type Carts {}
@@ -104,6 +118,13 @@ CartLines is tables.OfMember {
   member_column = "owner"
 }
 
+pub type CartCoupons {}
+
+CartCoupons is tables.OfMember {
+  name = "cart_coupon"
+  member_column = "owner"
+}
+
 pub type Removals {}
 
 Removals is tables.OfMember {
@@ -113,6 +134,7 @@ Removals is tables.OfMember {
 
 pub fn cart(owner: Owner) -> sql.Writable<Carts> { Carts.writable(owner) }
 pub fn cart_lines(owner: Owner) -> sql.Writable<CartLines> { CartLines.writable(owner) }
+pub fn cart_coupons(owner: Owner) -> sql.Writable<CartCoupons> { CartCoupons.writable(owner) }
 pub fn removals(owner: Owner) -> sql.Writable<Removals> { Removals.writable(owner) }
 
 // ## Guests

@@ -9,6 +9,7 @@ import server/verbs { Verbs }
 import ./access
 import ./cart_view { CartView }
 import ./carts { Cart }
+import ./coupons { Coupon }
 import ./lines { Item, LineKey, Quantity, Refusal }
 import ./products { Code, Product }
 import ./removals
@@ -21,6 +22,8 @@ pub fn add_routes(edit router: http.Router<Text>) {
     group.query("GET /cart", show_cart)
     group.change("PUT /cart/lines", set_line)
     group.change("DELETE /cart/lines/:id", remove_line)
+    group.change("PUT /cart/coupons/:code", add_coupon)
+    group.change("DELETE /cart/coupons/:code", remove_coupon)
   })
 }
 
@@ -106,4 +109,35 @@ fn find_line(cart: Cart, id: Str) -> LineKey? {
 fn find_item(cart: Cart, id: Str) -> Item {
   if find_line(cart, id) is some(key) and key.parent is none { return key.item }
   fail error.new(422, "add_on_to isn't an item in this cart.", code: "unknown_item")
+}
+
+// ## Coupons
+
+fn add_coupon(shopper: SignedIn<Text>, edit tx: Tx, code: Code) -> CartView {
+  entered = code.upper_ascii()
+  saved = carts.update(edit tx, shopper.owner(), (same, cart, now) => {
+    cart.coupons[entered] = now
+    usable = same.all<Coupon>(
+      "select * from {access.all_coupons()} where code = any({cart.coupons.keys()})"
+    ).filter(coupon => not coupon.has_expired(Clock.now()))
+    if not usable.any(coupon => coupon.code == entered) {
+      fail error.new(422, "That coupon doesn't exist, or has expired.", code: "unknown_coupon")
+    }
+
+    if not coupons.can_combine(usable) {
+      fail error.conflict("That can't be combined with the cart's coupons.", code: "not_combinable")
+    }
+  })
+
+  cart_view.show(edit tx, saved)
+}
+
+fn remove_coupon(shopper: SignedIn<Text>, edit tx: Tx, code: Code) -> CartView {
+  entered = code.upper_ascii()
+  saved = carts.update(edit tx, shopper.owner(), (same, cart, now) => {
+    _ = error.found(cart.coupons.swap_remove(entered))
+    removals.record(edit same, shopper.owner(), [carts.coupon_id(entered)], now)
+  })
+
+  cart_view.show(edit tx, saved)
 }

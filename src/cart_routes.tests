@@ -1,7 +1,7 @@
 import keys
 import tasks
-import server/scenarios { anonymous, kill, start }
-import ./shop { contents, put_add_on, put_line, sign_up, with_shop }
+import server/scenarios { anonymous, kill, start, wait }
+import ./shop { contents, enter_coupon, put_add_on, put_line, sign_up, with_shop }
 
 with scenarios
 with Keys, keys.KeyChecks = shop.secrets()
@@ -75,5 +75,34 @@ test "each guest has a cart of their own, and no account" {
 
     forger = anonymous().with_header("authorization", "Bearer {"0".repeat(32)}")
     expect forger.get("/cart").status() == 401
+  })
+}
+
+test "a cart refuses a coupon that can't be combined with its others" {
+  with_shop(() => {
+    shop.offer([("five", shop.five_off), ("fifth", shop.fifth_off)])
+    ann = sign_up("ann")
+    _ = put_line(ann, "mug", 1)
+    expect enter_coupon(ann, "Five").int_at("total_cents") == 500
+    expect enter_coupon(ann, "fifth").text_at("error") == "not_combinable"
+    expect enter_coupon(ann, "sixth").text_at("error") == "unknown_coupon"
+    expect ann.delete("/cart/coupons/five").int_at("discount_cents") == 0
+    expect enter_coupon(ann, "fifth").int_at("discount_cents") == 200
+  })
+}
+
+test "a coupon stops counting when it expires or is made exclusive" {
+  with_shop(() => {
+    shop.offer([("five", shop.five_off), ("more", shop.five_off), ("soon", shop.ends_at_ten)])
+    ann = sign_up("ann")
+    _ = put_line(ann, "mug", 2)
+    for code in ["five", "more", "soon"] { _ = enter_coupon(ann, code) }
+    expect ann.get("/cart").int_at("discount_cents") == 1100
+
+    wait(1h)
+    expect ann.get("/cart").int_at("discount_cents") == 1000
+    shop.offer([("more", shop.fifth_off)])
+    expect ann.get("/cart").int_at("discount_cents") == 500
+    expect ann.get("/cart").json_at("coupons.1") == `{"code":"MORE","is_applied":false}`
   })
 }

@@ -3,8 +3,15 @@ import json { Json }
 import server/db { Tx }
 import ./carts { Cart }
 import ./catalog
+import ./coupons
 
-pub data CartView is Json { lines: List<LineView>, subtotal_cents: Int }
+pub data CartView is Json {
+  lines: List<LineView>,
+  coupons: List<CouponView>,
+  subtotal_cents: Int,
+  discount_cents: Int,
+  total_cents: Int,
+}
 
 pub data LineView {
   id: Text,
@@ -18,8 +25,15 @@ pub data LineView {
   is_over_limit: Bool,  // A merchandiser can lower a limit after a cart is filled.
 }
 
+// A coupon can expire or be made exclusive while it's in a cart, so not all of them may count.
+pub data CouponView { code: Text, is_applied: Bool }
+
 pub fn show(edit tx: Tx, cart: Cart) -> CartView {
   known = catalog.load(edit tx, [cart])
+  subtotal_cents = known.subtotal_cents(cart.lines)
+  (held, now) = (known.terms_of(cart.coupons), Clock.now())
+  applied = coupons.best(held.filter(coupon => not coupon.has_expired(now)), subtotal_cents)
+  discount_cents = coupons.savings(applied, subtotal_cents)
   CartView {
     lines: cart.lines.keys_in_order().map(key => {
       product = known.products[key.item.product]
@@ -36,6 +50,12 @@ pub fn show(edit tx: Tx, cart: Cart) -> CartView {
           and cart.lines.units_of(product.id) > limit,
       }
     }),
-    subtotal_cents: known.subtotal_cents(cart.lines),
+    coupons: held.map(coupon => CouponView {
+      code: coupon.code,
+      is_applied: applied.has(coupon) and subtotal_cents >= coupon.min_spend_cents,
+    }),
+    subtotal_cents,
+    discount_cents,
+    total_cents: subtotal_cents - discount_cents,
   }
 }

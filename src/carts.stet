@@ -13,12 +13,17 @@ import ./lines { Item, Line, LineKey, Lines, Quantity }
 import ./products { Code }
 import ./ticks { Tick }
 
-pub data Cart { lines: Lines = Lines() }
+pub data Cart {
+  lines: Lines,
+  coupons: Map<Text, Tick>,  // When each code was last entered.
+}
 
 // The same line has the same id in every cart, so an id still works after a merge.
 pub fn line_id(key: LineKey) -> Text { digest(json.encode((key.item, key.parent))) }
 
 pub fn parent_id(key: LineKey) -> Text? { key.parent.map(item => line_id(LineKey { item })) }
+
+pub fn coupon_id(code: Text) -> Text { "coupon:{code}" }
 
 fn digest(text: Str) -> Text { codec.hex(sha256.sha256(text)[..16]) }
 
@@ -49,9 +54,12 @@ pub fn update(
   cart
 }
 
-pub fn load(edit tx: Tx, owner: Owner) -> Cart { Cart { lines: load_lines(edit tx, owner) } }
+pub fn load(edit tx: Tx, owner: Owner) -> Cart {
+  Cart { lines: load_lines(edit tx, owner), coupons: load_coupons(edit tx, owner) }
+}
 
 const max_lines = 500
+const max_coupons = 100
 
 // Writes what differs from `before`.
 pub fn save(edit tx: Tx, owner: Owner, before: Cart, cart: Cart) {
@@ -59,7 +67,12 @@ pub fn save(edit tx: Tx, owner: Owner, before: Cart, cart: Cart) {
     fail error.conflict("A cart holds at most {max_lines} lines.", code: "cart_full")
   }
 
+  if cart.coupons.size > max_coupons {
+    fail error.conflict("A cart holds at most {max_coupons} coupons.", code: "cart_full")
+  }
+
   save_lines(edit tx, owner, before.lines, cart.lines)
+  if cart.coupons != before.coupons { save_coupons(edit tx, owner, cart.coupons) }
 }
 
 // ## Lines
@@ -116,4 +129,19 @@ fn save_lines(edit tx: Tx, owner: Owner, before: Lines, after: Lines) {
     changed.map(LineRow.new),
     on_conflict: "(owner, id) do update set quantity = excluded.quantity, added = excluded.added",
   )
+}
+
+// ## Coupons
+
+data CouponRow is Row { code: Text, added: Tick }
+
+fn load_coupons(edit tx: Tx, owner: Owner) -> Map<Text, Tick> {
+  rows = tx.all<CouponRow>("select code, added from {access.cart_coupons(owner)}")
+  Map.of(rows, stored => (copy stored.code, stored.added))
+}
+
+fn save_coupons(edit tx: Tx, owner: Owner, held: Map<Text, Tick>) {
+  rows = access.cart_coupons(owner)
+  tx.execute("delete from {rows}")
+  _ = tx.insert_all(rows, held.map((code, added) => CouponRow { code, added }))
 }

@@ -2,22 +2,34 @@
 import server/db { Tx }
 import ./access
 import ./carts { Cart }
+import ./coupons { Coupon, Subtotal }
 import ./lines { Lines }
 import ./products { Product, Units }
+import ./ticks { Tick }
 
 // Nothing is deleted from the catalog, so this has all that those carts name.
-pub data Catalog { products: Map<Text, Product> }
+pub data Catalog { products: Map<Text, Product>, coupons: Map<Text, Coupon> }
 
 pub fn load(edit tx: Tx, of: [Cart]) -> Catalog {
   ids = of.flat_map(cart => cart.lines.by_key.map((key, _) => copy key.item.product))
   found = tx.all<Product>("select * from {access.all_products()} where id = any({ids})")
-  Catalog { products: Map.of(found, product => (copy product.id, copy product)) }
+  codes = of.flat_map(cart => cart.coupons.keys())
+  terms = tx.all<Coupon>("select * from {access.all_coupons()} where code = any({codes})")
+  Catalog {
+    products: Map.of(found, product => (copy product.id, copy product)),
+    coupons: Map.of(terms, coupon => (copy coupon.code, copy coupon)),
+  }
 }
 
-pub fn Catalog.subtotal_cents(self, of: Lines) -> Int {
+pub fn Catalog.subtotal_cents(self, of: Lines) -> Subtotal {
   of.by_key.map((key, line) => Int(line.quantity) * @products[key.item.product].price_cents).sum()
 }
 
 pub fn Catalog.limits(self) -> Map<Text, Units> {
   Map.of_pairs(@products.filter_map((id, product) => some((copy id, try product.purchase_limit))))
+}
+
+// Returns a cart's coupons, in the order that they were entered.
+pub fn Catalog.terms_of(self, held: Map<Text, Tick>) -> List<Coupon> {
+  held.keys().sorted_by(code => held[code]).map(code => copy @coupons[code])
 }

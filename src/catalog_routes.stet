@@ -1,15 +1,18 @@
-// The catalog, which anyone may read and merchandisers keep.
+// The products and coupons, which merchandisers keep.
 import error
 import json { Json }
 import server/db { Tx }
 import server/http { Anyone }
+import server/row
 import server/verbs { Verbs }
 import ./access { Merchandiser }
+import ./coupons { Coupon, Percent }
 import ./products { Cents, Code, Kind, Name, Product, Units }
 
 pub fn add_routes(edit router: http.Router<Text>) {
   router.query("GET /products/:id", show_product)
   router.change("PUT /products/:id", put_product)
+  router.change("PUT /coupons/:code", put_coupon)
 }
 
 fn show_product(_: Anyone, edit tx: Tx, id: Code) -> Product {
@@ -31,4 +34,27 @@ fn put_product(merchandiser: Merchandiser, edit tx: Tx, id: Code, terms: Product
     returning *
     """)
     else fail error.conflict("A product's kind can't be changed.", code: "kind_is_fixed")
+}
+
+data CouponTerms is Json {
+  percent_off: Percent = 0,
+  cents_off: Cents = 0,
+  min_spend_cents: Cents = 0,
+  is_exclusive: Bool,
+  expires_at: Moment?,
+}
+
+// A coupon is never deleted either. An `expires_at` in the past withdraws it.
+fn put_coupon(merchandiser: Merchandiser, edit tx: Tx, code: Code, terms: CouponTerms) -> Coupon {
+  row.required(tx.execute_one<Coupon>("""
+    insert into {access.editable_coupons(merchandiser)}
+      (code, percent_off, cents_off, min_spend_cents, is_exclusive, expires_at)
+    values ({code.upper_ascii()}, {terms.percent_off}, {terms.cents_off}, {terms.min_spend_cents},
+      {terms.is_exclusive}, {terms.expires_at})
+    on conflict (code) do update
+    set percent_off = excluded.percent_off, cents_off = excluded.cents_off,
+      min_spend_cents = excluded.min_spend_cents, is_exclusive = excluded.is_exclusive,
+      expires_at = excluded.expires_at
+    returning *
+    """))
 }

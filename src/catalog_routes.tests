@@ -34,3 +34,12 @@ test "a product keeps its kind, and its limit isn't negative" {
     expect admin.put("/products/jug", jug.replace(":3", ":-1")).status() == 400
   })
 }
+
+test "only merchandisers set coupons" {
+  with_shop(() => {
+    mel = hire("mel", "merchandiser")
+    expect hire("sue", "support").put("/coupons/five", shop.five_off).status() == 403
+    expect mel.put("/coupons/five", shop.five_off).text_at("code") == "FIVE"
+    expect mel.put("/coupons/all", shop.fifth_off.replace("20", "101")).status() == 400
+  })
+}

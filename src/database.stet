@@ -71,5 +71,22 @@ pub Migrations is db.Schema {
         create index cart_merge_by_owner on cart_merge (owner, id)
         """,
     ),
+    db.step(
+      "create_coupon",
+      """
+        create table coupon (
+          code text primary key,
+          percent_off bigint not null check (percent_off between 0 and 100),
+          cents_off bigint not null check (cents_off >= 0),
+          min_spend_cents bigint not null check (min_spend_cents >= 0),
+          is_exclusive boolean not null,
+          expires_at timestamptz);
+        create table cart_coupon (
+          owner text not null references cart on delete cascade,
+          code text not null references coupon,
+          added bigint not null,
+          primary key (owner, code))
+        """,
+    ),
   ]
 }

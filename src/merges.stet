@@ -64,5 +64,5 @@ fn combine(edit tx: Tx, account: Owner, saved: Cart, guest: Cart) -> (Cart, Expl
   merged = line_merge.merge(line_sources)
 
   changes = explanation.of_lines(line_sources, merged, known)
-  (Cart { lines: merged.lines }, Explanation { changes })
+  (Cart { lines: merged.lines, coupons: saved.coupons }, Explanation { changes })
 }

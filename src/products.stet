@@ -4,7 +4,7 @@ import sql { Row }
 
 const code_chars = ascii_set_where(c => c is 'a'..='z' | 'A'..='Z' | '0'..='9' | '-' | '_')
 
-// A product's or a seller's id, as the store's other systems spell it.
+// A product's or a seller's id, as the store's other systems spell it, or a coupon's code.
 pub type Code = Text
   where 1 <= it.size <= 64 and it.bytes.all(c => code_chars.has(c)),
     "must be 1 to 64 letters, digits, hyphens or underscores"

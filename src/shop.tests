@@ -94,3 +94,19 @@ pub fn messages(merged: Reply) -> List<Text> {
     i => merged.text_at("merge.changes.{i}.message"),
   )
 }
+
+pub const five_off: Str = `{"cents_off":500,"is_exclusive":false}`
+pub const fifth_off: Str = `{"percent_off":20,"is_exclusive":true}`
+
+// A scene starts just after 09:00 on that day.
+pub const ends_at_ten: Str =
+  `{"cents_off":100,"is_exclusive":false,"expires_at":"2027-03-01T10:00:00Z"}`
+
+pub fn offer(coupons: [(Str, Str)]) {
+  admin = sign_in("admin")
+  for (code, terms) in coupons { expect admin.put("/coupons/{code}", terms).status() == 200 }
+}
+
+pub fn enter_coupon(shopper: TestClient, code: Str) -> Reply {
+  shopper.put("/cart/coupons/{code}", "")
+}
