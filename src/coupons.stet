@@ -96,7 +96,7 @@ spec fn picked(offered: [Coupon], codes: Set<Text>) -> [Coupon] {
   offered.filter(coupon => codes.has(coupon.code))
 }
 
-spec fn is_allowed(together: [Coupon]) -> Bool {
+pub spec fn is_allowed(together: [Coupon]) -> Bool {
   every coupon in together { together.size == 1 or not coupon.is_exclusive }
 }
 

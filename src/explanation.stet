@@ -3,13 +3,15 @@
 import json { Json }
 import ./carts
 import ./catalog { Catalog }
+import ./coupon_merge { Candidate }
+import ./coupons { Coupon }
 import ./line_merge
 import ./lines { Item, LineKey }
 
 pub data Explanation { changes: List<Change> }
 pub Explanation is Json { is_saved = true }
 
-pub type Change = line(LineChange)
+pub type Change = line(LineChange) | coupon(CouponChange)
 pub Change is Json { tag = :member("about") }
 
 // ## Lines
@@ -73,3 +75,33 @@ fn describe_item(item: Item, known: Catalog) -> Text {
   words = if item.personalization.is_empty() { "" } else { " ({item.personalization})" }
   "{known.products[item.product].name}{words} from {item.seller}"
 }
+
+// ## Coupons
+
+pub data CouponChange { reason: coupon_merge.Reason, message: Text, code: Text }
+
+pub fn of_coupons(candidates: [Candidate], merged: coupon_merge.Merged) -> List<Change> {
+  candidates.filter_map(entry => {
+    (code, reason) = (entry.coupon.code, merged.reason_for(entry))
+    outcome: Text = match reason {
+      :kept => return none
+      :added => "added from the guest cart"
+      :combined => "it was in both carts, and counts once"
+      :stays_removed => "left out, because it was removed after it was last added"
+      :expired => "left out, because it has expired"
+      :not_combinable => why_not_chosen(entry.coupon, merged)
+    }
+
+    Change.coupon(CouponChange { reason, message: "Coupon {code}: {outcome}.", code })
+  })
+}
+
+fn why_not_chosen(coupon: Coupon, merged: coupon_merge.Merged) -> Text {
+  winners = merged.chosen.map(chosen => copy chosen.code).join(" and ")
+  saved = coupons.savings(merged.chosen, merged.subtotal)
+  forgone = coupons.savings(coupons.choice_with(coupon, merged.usable), merged.subtotal)
+  "left out, because it can't be combined with {winners}. "
+    + "The discount is {money(saved)}, and by keeping {coupon.code} it would be {money(forgone)}"
+}
+
+fn money(cents: Int) -> Text { "{cents / 100}.{(cents % 100).zero_pad(2)}" }

@@ -1,7 +1,7 @@
 // Merges two carts' lines, and says why each ended up as it did.
 import ./lines { Line, LineKey, Lines }
 import ./products { Units }
-import ./ticks { Tick }
+import ./ticks { History, Tick }
 
 pub data Sources {
   saved: Lines,
@@ -42,7 +42,7 @@ pub fn merge(from: Sources) -> Merged {
   var merged = Merged { lines: Lines(), reasons: Map() }
 
   // Where lines compete for a limit, the shopper's latest choice is served first.
-  keys = from.keys().sorted_by(key => from.last_added(key)).reversed()
+  keys = from.keys().sorted_by(key => from.history(key).last_added()).reversed()
   prove every key: LineKey {
     if from.larger(key) > 0 { keys.has(key) }
   }
@@ -82,7 +82,7 @@ fn Merged.settle(edit self, from: Sources, key: LineKey) {
 
   (quantity, reason) = from.decide(@lines, key)
   if quantity > 0 {
-    @lines.insert(key, Line { quantity, added: from.last_added(key) })
+    @lines.insert(key, Line { quantity, added: from.history(key).last_added() })
   }
 
   @reasons[key] = reason
@@ -90,7 +90,7 @@ fn Merged.settle(edit self, from: Sources, key: LineKey) {
 
 // Returns a line's quantity, given the lines that are settled already.
 fn Sources.decide(self, settled: Lines, key: LineKey) -> (Units, Reason) {
-  if ticks.stays_removed(@last_added(key), @removed.get(key)) { return (0, :stays_removed) }
+  if @history(key).stays_removed() { return (0, :stays_removed) }
 
   (in_saved, in_guest) = (@saved.quantity(key), @guest.quantity(key))
   var quantity: Units = max(in_saved, in_guest)
@@ -120,8 +120,12 @@ fn Sources.keys(self) -> List<LineKey> {
   @saved.by_key.keys() + @guest.by_key.keys().filter(key => not @saved.by_key.has(key))
 }
 
-fn Sources.last_added(self, key: LineKey) -> Tick {
-  ticks.later(@saved.by_key.get(key)?.added, @guest.by_key.get(key)?.added)
+fn Sources.history(self, key: LineKey) -> History {
+  History {
+    saved: @saved.by_key.get(key)?.added,
+    guest: @guest.by_key.get(key)?.added,
+    removed: @removed.get(key),
+  }
 }
 
 // ## The terms of the claims

@@ -1,7 +1,9 @@
 import keys
 import tasks
-import server/scenarios { TestClient, anonymous }
-import ./shop { contents, merge, messages, new_guest, put_add_on, put_line, sign_up, with_shop }
+import server/scenarios { TestClient, anonymous, wait }
+import ./shop {
+  contents, enter_coupon, merge, messages, new_guest, put_add_on, put_line, sign_up, with_shop,
+}
 
 with scenarios
 with Keys, keys.KeyChecks = shop.secrets()
@@ -123,6 +125,58 @@ test "the shopper and support agents read the same explanation later, and nobody
       expect other.get("/support/merges/{id}").status() == 403
       expect other.get("/support/merges?account=ann").status() == 403
     }
+  })
+}
+
+// ## Coupons
+
+test "coupons that can't be combined are compared on the merged cart" {
+  with_shop(() => {
+    shop.offer([("five", shop.five_off), ("fifth", shop.fifth_off)])
+    (ann, guest) = (sign_up("ann"), new_guest())
+
+    // FIVE would win on either cart's two mugs.
+    _ = (put_line(ann, "mug", 2), put_line(guest.client, "mug", 2, seller: "bolt"))
+    _ = (enter_coupon(ann, "five"), enter_coupon(guest.client, "fifth"))
+    expect messages(merge(ann, guest))[1..] == [
+      "Coupon FIFTH: added from the guest cart.",
+      "Coupon FIVE: left out, because it can't be combined with FIFTH. The discount is 8.00, and by keeping FIVE it would be 5.00.",
+    ]
+    expect ann.get("/cart").json_at("coupons") == `[{"code":"FIFTH","is_applied":true}]`
+  })
+}
+
+test "the saved cart's coupon wins a tie" {
+  with_shop(() => {
+    shop.offer([("a", shop.fifth_off), ("b", shop.fifth_off)])
+    (ann, guest) = (sign_up("ann"), new_guest())
+    _ = (put_line(ann, "mug", 1), enter_coupon(guest.client, "a"), enter_coupon(ann, "b"))
+    expect merge(ann, guest).json_at("cart.coupons") == `[{"code":"B","is_applied":true}]`
+  })
+}
+
+test "other coupons are all kept, once each, unless they were removed or have expired" {
+  with_shop(() => {
+    shop.offer([
+      ("both", shop.five_off),
+      ("gone", shop.five_off),
+      ("old", shop.five_off),
+      ("soon", shop.ends_at_ten),
+    ])
+    (ann, guest) = (sign_up("ann"), new_guest())
+    _ = put_line(ann, "mug", 5)
+    for code in ["both", "gone", "old", "soon"] { _ = enter_coupon(ann, code) }
+    for code in ["both", "gone"] { _ = enter_coupon(guest.client, code) }
+    _ = guest.client.delete("/cart/coupons/gone")
+    wait(1h)
+
+    reply = merge(ann, guest)
+    expect messages(reply) == [
+      "Coupon BOTH: it was in both carts, and counts once.",
+      "Coupon GONE: left out, because it was removed after it was last added.",
+      "Coupon SOON: left out, because it has expired.",
+    ]
+    expect reply.int_at("cart.coupons.size") == 2 and reply.int_at("cart.discount_cents") == 1000
   })
 }
 

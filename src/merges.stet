@@ -9,10 +9,14 @@ import server/db { Tx }
 import server/row
 import ./access
 import ./carts { Cart }
-import ./catalog
-import ./explanation { Explanation }
+import ./catalog { Catalog }
+import ./coupon_merge { Candidate }
+import ./coupons { Subtotal }
+import ./explanation { Change, Explanation }
 import ./line_merge
+import ./lines { Lines }
 import ./removals
+import ./ticks { History, Tick }
 
 pub data Merge is Row { id: Int, merged_at: Moment, explanation: json.AsText<Explanation> }
 
@@ -49,20 +53,46 @@ pub fn merge(edit tx: Tx, account: Owner, guest_token: Str) -> Outcome {
   Outcome { merge: recorded, cart, is_repeat: false }
 }
 
-// Looks up what the rules need, and applies them.
-fn combine(edit tx: Tx, account: Owner, saved: Cart, guest: Cart) -> (Cart, Explanation) {
-  known = catalog.load(edit tx, [saved, guest])
+// ## Looking up what the rules need, and applying them
 
-  line_keys = saved.lines.by_key.keys() + guest.lines.by_key.keys()
-  line_sources = line_merge.Sources {
-    saved: saved.lines,
-    guest: guest.lines,
-    removed: removals.find(edit tx, account, line_keys, carts.line_id),
-    limits: known.limits(),
+data Both { account: read Owner, saved: read Cart, guest: read Cart, known: Catalog }
+
+fn combine(edit tx: Tx, account: Owner, saved: Cart, guest: Cart) -> (Cart, Explanation) {
+  both = Both { account, saved, guest, known: catalog.load(edit tx, [saved, guest]) }
+  (merged_lines, line_changes) = both.merge_lines(edit tx)
+  (held, coupon_changes) = both.merge_coupons(edit tx, both.known.subtotal_cents(merged_lines))
+
+  cart = Cart { lines: merged_lines, coupons: held }
+  (cart, Explanation { changes: line_changes + coupon_changes })
+}
+
+fn Both.merge_lines(self, edit tx: Tx) -> (Lines, List<Change>) {
+  keys = @saved.lines.by_key.keys() + @guest.lines.by_key.keys()
+  from = line_merge.Sources {
+    saved: @saved.lines,
+    guest: @guest.lines,
+    removed: removals.find(edit tx, @account, keys, carts.line_id),
+    limits: @known.limits(),
   }
 
-  merged = line_merge.merge(line_sources)
+  merged = line_merge.merge(from)
+  (copy merged.lines, explanation.of_lines(from, merged, @known))
+}
 
-  changes = explanation.of_lines(line_sources, merged, known)
-  (Cart { lines: merged.lines, coupons: saved.coupons }, Explanation { changes })
+fn Both.merge_coupons(self, edit tx: Tx, subtotal: Subtotal) -> (Map<Text, Tick>, List<Change>) {
+  codes = Set.of(@saved.coupons.keys() + @guest.coupons.keys()).keys().sorted()
+  removed = removals.find(edit tx, @account, codes, carts.coupon_id)
+  candidates = codes.map(code => Candidate {
+    coupon: @known.coupons[code],
+    history: History {
+      saved: @saved.coupons.get(code),
+      guest: @guest.coupons.get(code),
+      removed: removed.get(code),
+    },
+  })
+
+  merged = coupon_merge.merge(candidates, subtotal, Clock.now())
+  chosen = candidates.filter(entry => merged.chosen.has(entry.coupon))
+  held = Map.of(chosen, entry => (copy entry.coupon.code, entry.history.last_added()))
+  (held, explanation.of_coupons(candidates, merged))
 }

@@ -6,13 +6,26 @@ import sql { Row }
 pub type Tick = distinct Int
 pub Tick is Row
 
-// When something was last added, given when each cart that holds it added it.
-pub fn later(saved: Tick?, guest: Tick?) -> Tick {
-  match (saved, guest) {
+// When each cart that holds something last added it, and when it was last removed from either.
+pub data History { saved: Tick?, guest: Tick?, removed: Tick? }
+  where saved is not none or guest is not none
+
+pub fn History.last_added(self) -> Tick {
+  match (@saved, @guest) {
     (some(a), some(b)) => max(a, b)
     (some(only), none) | (none, some(only)) => only
     (none, none) => panic("one of the carts holds it")
   }
 }
 
-pub fn stays_removed(added: Tick, removed: Tick?) -> Bool { removed is some(at) and at > added }
+pub fn History.stays_removed(self) -> Bool {
+  claim result == @was_removed_last()
+
+  @removed is some(at) and at > @last_added()
+}
+
+pub spec fn History.was_removed_last(self) -> Bool {
+  @removed is some(at)
+    and (if @saved is some(added) { added < at })
+    and (if @guest is some(added) { added < at })
+}
