@@ -125,6 +125,13 @@ CartCoupons is tables.OfMember {
   member_column = "owner"
 }
 
+pub type CartAddresses {}
+
+CartAddresses is tables.OfMember {
+  name = "cart_address"
+  member_column = "owner"
+}
+
 pub type Removals {}
 
 Removals is tables.OfMember {
@@ -135,6 +142,7 @@ Removals is tables.OfMember {
 pub fn cart(owner: Owner) -> sql.Writable<Carts> { Carts.writable(owner) }
 pub fn cart_lines(owner: Owner) -> sql.Writable<CartLines> { CartLines.writable(owner) }
 pub fn cart_coupons(owner: Owner) -> sql.Writable<CartCoupons> { CartCoupons.writable(owner) }
+pub fn cart_addresses(owner: Owner) -> sql.Writable<CartAddresses> { CartAddresses.writable(owner) }
 pub fn removals(owner: Owner) -> sql.Writable<Removals> { Removals.writable(owner) }
 
 // ## Guests

@@ -7,6 +7,7 @@ import server/http { Anyone, SignedIn }
 import server/rate
 import server/verbs { Verbs }
 import ./access
+import ./addresses { Address, Entered }
 import ./cart_view { CartView }
 import ./carts { Cart }
 import ./coupons { Coupon }
@@ -24,6 +25,8 @@ pub fn add_routes(edit router: http.Router<Text>) {
     group.change("DELETE /cart/lines/:id", remove_line)
     group.change("PUT /cart/coupons/:code", add_coupon)
     group.change("DELETE /cart/coupons/:code", remove_coupon)
+    group.change("PUT /cart/addresses", add_address)
+    group.change("DELETE /cart/addresses/:id", remove_address)
   })
 }
 
@@ -137,6 +140,27 @@ fn remove_coupon(shopper: SignedIn<Text>, edit tx: Tx, code: Code) -> CartView {
   saved = carts.update(edit tx, shopper.owner(), (same, cart, now) => {
     _ = error.found(cart.coupons.swap_remove(entered))
     removals.record(edit same, shopper.owner(), [carts.coupon_id(entered)], now)
+  })
+
+  cart_view.show(edit tx, saved)
+}
+
+// ## Addresses
+
+// If the cart has a duplicate, this spelling replaces it.
+fn add_address(shopper: SignedIn<Text>, edit tx: Tx, address: Address) -> CartView {
+  saved = carts.update(edit tx, shopper.owner(), (_, cart, now) => {
+    cart.addresses[address.key()] = Entered { address, added: now }
+  })
+
+  cart_view.show(edit tx, saved)
+}
+
+fn remove_address(shopper: SignedIn<Text>, edit tx: Tx, id: Text) -> CartView {
+  saved = carts.update(edit tx, shopper.owner(), (same, cart, now) => {
+    keys = cart.addresses.keys()
+    cart.addresses.swap_remove(error.found(keys.first_where(key => carts.address_id(key) == id)))
+    removals.record(edit same, shopper.owner(), [id], now)
   })
 
   cart_view.show(edit tx, saved)

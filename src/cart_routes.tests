@@ -1,7 +1,7 @@
 import keys
 import tasks
 import server/scenarios { anonymous, kill, start, wait }
-import ./shop { contents, enter_coupon, put_add_on, put_line, sign_up, with_shop }
+import ./shop { contents, enter_address, enter_coupon, put_add_on, put_line, sign_up, with_shop }
 
 with scenarios
 with Keys, keys.KeyChecks = shop.secrets()
@@ -104,5 +104,17 @@ test "a coupon stops counting when it expires or is made exclusive" {
     shop.offer([("more", shop.fifth_off)])
     expect ann.get("/cart").int_at("discount_cents") == 500
     expect ann.get("/cart").json_at("coupons.1") == `{"code":"MORE","is_applied":false}`
+  })
+}
+
+test "a cart holds an address once, as it was last spelled" {
+  with_shop(() => {
+    ann = sign_up("ann")
+    id = enter_address(ann, "1 high st").text_at("addresses.0.id")
+    expect enter_address(ann, "1 High Street").int_at("addresses.size") == 1
+    expect ann.get("/cart").text_at("addresses.0.address.line1") == "1 High Street"
+    expect enter_address(ann, " ").status() == 400
+    expect ann.delete("/cart/addresses/{id}").int_at("addresses.size") == 0
+    expect ann.delete("/cart/addresses/{id}").status() == 404
   })
 }

@@ -1,6 +1,7 @@
 // A cart as the API shows it.
 import json { Json }
 import server/db { Tx }
+import ./addresses { Address }
 import ./carts { Cart }
 import ./catalog
 import ./coupons
@@ -8,6 +9,7 @@ import ./coupons
 pub data CartView is Json {
   lines: List<LineView>,
   coupons: List<CouponView>,
+  addresses: List<AddressView>,
   subtotal_cents: Int,
   discount_cents: Int,
   total_cents: Int,
@@ -27,6 +29,8 @@ pub data LineView {
 
 // A coupon can expire or be made exclusive while it's in a cart, so not all of them may count.
 pub data CouponView { code: Text, is_applied: Bool }
+
+pub data AddressView { id: Text, address: Address }
 
 pub fn show(edit tx: Tx, cart: Cart) -> CartView {
   known = catalog.load(edit tx, [cart])
@@ -53,6 +57,9 @@ pub fn show(edit tx: Tx, cart: Cart) -> CartView {
     coupons: held.map(coupon => CouponView {
       code: coupon.code,
       is_applied: applied.has(coupon) and subtotal_cents >= coupon.min_spend_cents,
+    }),
+    addresses: cart.addresses.entry_list().sorted_by(entry => entry.value.added).map(entry => {
+      AddressView { id: carts.address_id(entry.key), address: entry.value.address }
     }),
     subtotal_cents,
     discount_cents,

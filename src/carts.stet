@@ -9,6 +9,7 @@ import server/auth { Owner }
 import server/db { Tx }
 import server/row
 import ./access
+import ./addresses { AddressKey, Entered }
 import ./lines { Item, Line, LineKey, Lines, Quantity }
 import ./products { Code }
 import ./ticks { Tick }
@@ -16,6 +17,7 @@ import ./ticks { Tick }
 pub data Cart {
   lines: Lines,
   coupons: Map<Text, Tick>,  // When each code was last entered.
+  addresses: Map<AddressKey, Entered>,
 }
 
 // The same line has the same id in every cart, so an id still works after a merge.
@@ -24,6 +26,8 @@ pub fn line_id(key: LineKey) -> Text { digest(json.encode((key.item, key.parent)
 pub fn parent_id(key: LineKey) -> Text? { key.parent.map(item => line_id(LineKey { item })) }
 
 pub fn coupon_id(code: Text) -> Text { "coupon:{code}" }
+
+pub fn address_id(key: AddressKey) -> Text { digest(json.encode(key)) }
 
 fn digest(text: Str) -> Text { codec.hex(sha256.sha256(text)[..16]) }
 
@@ -55,11 +59,16 @@ pub fn update(
 }
 
 pub fn load(edit tx: Tx, owner: Owner) -> Cart {
-  Cart { lines: load_lines(edit tx, owner), coupons: load_coupons(edit tx, owner) }
+  Cart {
+    lines: load_lines(edit tx, owner),
+    coupons: load_coupons(edit tx, owner),
+    addresses: load_addresses(edit tx, owner),
+  }
 }
 
 const max_lines = 500
 const max_coupons = 100
+const max_addresses = 100
 
 // Writes what differs from `before`.
 pub fn save(edit tx: Tx, owner: Owner, before: Cart, cart: Cart) {
@@ -71,8 +80,13 @@ pub fn save(edit tx: Tx, owner: Owner, before: Cart, cart: Cart) {
     fail error.conflict("A cart holds at most {max_coupons} coupons.", code: "cart_full")
   }
 
+  if cart.addresses.size > max_addresses {
+    fail error.conflict("A cart holds at most {max_addresses} addresses.", code: "cart_full")
+  }
+
   save_lines(edit tx, owner, before.lines, cart.lines)
   if cart.coupons != before.coupons { save_coupons(edit tx, owner, cart.coupons) }
+  if cart.addresses != before.addresses { save_addresses(edit tx, owner, cart.addresses) }
 }
 
 // ## Lines
@@ -144,4 +158,20 @@ fn save_coupons(edit tx: Tx, owner: Owner, held: Map<Text, Tick>) {
   rows = access.cart_coupons(owner)
   tx.execute("delete from {rows}")
   _ = tx.insert_all(rows, held.map((code, added) => CouponRow { code, added }))
+}
+
+// ## Addresses
+
+fn load_addresses(edit tx: Tx, owner: Owner) -> Map<AddressKey, Entered> {
+  rows = tx.all<Entered>("""
+    select recipient, line1, line2, city, region, postal_code, country, added
+    from {access.cart_addresses(owner)} order by added
+    """)
+  Map.of(rows, entered => (entered.address.key(), copy entered))
+}
+
+fn save_addresses(edit tx: Tx, owner: Owner, held: Map<AddressKey, Entered>) {
+  rows = access.cart_addresses(owner)
+  tx.execute("delete from {rows}")
+  _ = tx.insert_all(rows, held.values())
 }

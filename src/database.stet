@@ -88,5 +88,22 @@ pub Migrations is db.Schema {
           primary key (owner, code))
         """,
     ),
+    db.step(
+      "create_address",
+      """
+        create table cart_address (
+          owner text not null references cart on delete cascade,
+          id bigserial,
+          recipient text not null,
+          line1 text not null,
+          line2 text not null,
+          city text not null,
+          region text not null,
+          postal_code text not null,
+          country text not null,
+          added bigint not null,
+          primary key (owner, id))
+        """,
+    ),
   ]
 }

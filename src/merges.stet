@@ -62,7 +62,7 @@ fn combine(edit tx: Tx, account: Owner, saved: Cart, guest: Cart) -> (Cart, Expl
   (merged_lines, line_changes) = both.merge_lines(edit tx)
   (held, coupon_changes) = both.merge_coupons(edit tx, both.known.subtotal_cents(merged_lines))
 
-  cart = Cart { lines: merged_lines, coupons: held }
+  cart = Cart { lines: merged_lines, coupons: held, addresses: saved.addresses }
   (cart, Explanation { changes: line_changes + coupon_changes })
 }
 

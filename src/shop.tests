@@ -110,3 +110,8 @@ pub fn offer(coupons: [(Str, Str)]) {
 pub fn enter_coupon(shopper: TestClient, code: Str) -> Reply {
   shopper.put("/cart/coupons/{code}", "")
 }
+
+pub fn enter_address(shopper: TestClient, line1: Str) -> Reply {
+  address = json.object().put("recipient", "Ann Lee").put("line1", line1)
+  shopper.put("/cart/addresses", address.put("city", "Leeds").put("country", "GB").finish())
+}
