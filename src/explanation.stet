@@ -1,6 +1,8 @@
 // What a merge did, in fields for programs and in a sentence for shoppers and support agents. It's
 // saved as it was given, so later changes to the catalog don't alter it.
 import json { Json }
+import ./address_merge
+import ./addresses { Address }
 import ./carts
 import ./catalog { Catalog }
 import ./coupon_merge { Candidate }
@@ -11,7 +13,7 @@ import ./lines { Item, LineKey }
 pub data Explanation { changes: List<Change> }
 pub Explanation is Json { is_saved = true }
 
-pub type Change = line(LineChange) | coupon(CouponChange)
+pub type Change = line(LineChange) | coupon(CouponChange) | address(AddressChange)
 pub Change is Json { tag = :member("about") }
 
 // ## Lines
@@ -105,3 +107,28 @@ fn why_not_chosen(coupon: Coupon, merged: coupon_merge.Merged) -> Text {
 }
 
 fn money(cents: Int) -> Text { "{cents / 100}.{(cents % 100).zero_pad(2)}" }
+
+// ## Addresses
+
+pub data AddressChange { reason: address_merge.Reason, message: Text, address_id: Text }
+
+pub fn of_addresses(from: address_merge.Sources, merged: address_merge.Merged) -> List<Change> {
+  merged.reasons.filter_map((key, reason) => {
+    outcome: Text = match reason {
+      :kept => return none
+      :added => "added from the guest cart"
+      :combined => "kept once, since the guest cart had it as {one_line(from.guest[key].address)}"
+      :stays_removed => "left out, because it was removed after it was last added"
+    }
+
+    message = "Address {one_line(from.spelling(key))}: {outcome}."
+    Change.address(AddressChange { reason, message, address_id: carts.address_id(key) })
+  })
+}
+
+fn one_line(address: Address) -> Text {
+  Address { recipient, line1, line2, city, region, postal_code, country } = address
+  [recipient, line1, line2, city, region, postal_code, country]
+    .filter(part => not part.is_blank())
+    .join(", ")
+}

@@ -2,7 +2,8 @@ import keys
 import tasks
 import server/scenarios { TestClient, anonymous, wait }
 import ./shop {
-  contents, enter_coupon, merge, messages, new_guest, put_add_on, put_line, sign_up, with_shop,
+  contents, enter_address, enter_coupon, merge, messages, new_guest, put_add_on, put_line, sign_up,
+  with_shop,
 }
 
 with scenarios
@@ -177,6 +178,30 @@ test "other coupons are all kept, once each, unless they were removed or have ex
       "Coupon SOON: left out, because it has expired.",
     ]
     expect reply.int_at("cart.coupons.size") == 2 and reply.int_at("cart.discount_cents") == 1000
+  })
+}
+
+// ## Addresses
+
+test "duplicate addresses are folded together, and a removed one stays removed" {
+  with_shop(() => {
+    (ann, guest) = (sign_up("ann"), new_guest())
+    for line1 in ["1 High Street", "2 Old Road", "3 Mill Lane"] { _ = enter_address(ann, line1) }
+    moved_from = enter_address(guest.client, "2 old rd").text_at("addresses.0.id")
+    _ = guest.client.delete("/cart/addresses/{moved_from}")
+    for line1 in ["1 high st.", "4 New Road"] { _ = enter_address(guest.client, line1) }
+
+    expect messages(merge(ann, guest)) == [
+      "Address Ann Lee, 1 High Street, Leeds, GB: kept once, since the guest cart had it as Ann Lee, 1 high st., Leeds, GB.",
+      "Address Ann Lee, 2 Old Road, Leeds, GB: left out, because it was removed after it was last added.",
+      "Address Ann Lee, 4 New Road, Leeds, GB: added from the guest cart.",
+    ]
+    cart = ann.get("/cart")
+    kept = List.filled_by(
+      cart.int_at("addresses.size"),
+      i => cart.text_at("addresses.{i}.address.line1"),
+    )
+    expect kept == ["3 Mill Lane", "1 High Street", "4 New Road"]
   })
 }
 

@@ -8,6 +8,8 @@ import server/auth { Owner }
 import server/db { Tx }
 import server/row
 import ./access
+import ./address_merge
+import ./addresses { AddressKey, Entered }
 import ./carts { Cart }
 import ./catalog { Catalog }
 import ./coupon_merge { Candidate }
@@ -61,9 +63,10 @@ fn combine(edit tx: Tx, account: Owner, saved: Cart, guest: Cart) -> (Cart, Expl
   both = Both { account, saved, guest, known: catalog.load(edit tx, [saved, guest]) }
   (merged_lines, line_changes) = both.merge_lines(edit tx)
   (held, coupon_changes) = both.merge_coupons(edit tx, both.known.subtotal_cents(merged_lines))
+  (entered, address_changes) = both.merge_addresses(edit tx)
 
-  cart = Cart { lines: merged_lines, coupons: held, addresses: saved.addresses }
-  (cart, Explanation { changes: line_changes + coupon_changes })
+  cart = Cart { lines: merged_lines, coupons: held, addresses: entered }
+  (cart, Explanation { changes: line_changes + coupon_changes + address_changes })
 }
 
 fn Both.merge_lines(self, edit tx: Tx) -> (Lines, List<Change>) {
@@ -95,4 +98,16 @@ fn Both.merge_coupons(self, edit tx: Tx, subtotal: Subtotal) -> (Map<Text, Tick>
   chosen = candidates.filter(entry => merged.chosen.has(entry.coupon))
   held = Map.of(chosen, entry => (copy entry.coupon.code, entry.history.last_added()))
   (held, explanation.of_coupons(candidates, merged))
+}
+
+fn Both.merge_addresses(self, edit tx: Tx) -> (Map<AddressKey, Entered>, List<Change>) {
+  keys = @saved.addresses.keys() + @guest.addresses.keys()
+  from = address_merge.Sources {
+    saved: @saved.addresses,
+    guest: @guest.addresses,
+    removed: removals.find(edit tx, @account, keys, carts.address_id),
+  }
+
+  merged = address_merge.merge(from)
+  (copy merged.addresses, explanation.of_addresses(from, merged))
 }
