@@ -168,6 +168,11 @@ pub fn lock_guest(edit tx: Tx, token_hash: [u8; 32]) -> Owner? {
   guest
 }
 
+// package.stet lets only cleanup.stet call this.
+pub fn all_guest_carts() -> sql.Writable<Carts, sql.Everyone> {
+  Carts.whole().shared().where("guest_token_hash is not null")
+}
+
 // ## Merges
 
 pub type Merges {}

@@ -1,6 +1,7 @@
 // The tables.
 import server/db
 import server/idempotency_sql
+import server/jobs_sql
 import server/members_sql
 import server/session_sql
 
@@ -103,6 +104,13 @@ pub Migrations is db.Schema {
           country text not null,
           added bigint not null,
           primary key (owner, id))
+        """,
+    ),
+    jobs_sql.create_calls_table,
+    db.step(
+      "index_guest_carts",
+      """
+        create index guest_cart_by_age on cart (changed_at) where guest_token_hash is not null
         """,
     ),
   ]

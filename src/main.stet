@@ -13,6 +13,7 @@ import ./access { Role }
 import ./account_routes
 import ./cart_routes
 import ./catalog_routes
+import ./cleanup
 import ./database
 import ./merge_routes
 
@@ -24,6 +25,7 @@ fn add_routes(edit router: http.Router<Text>) {
   catalog_routes.add_routes(edit router)
   cart_routes.add_routes(edit router)
   merge_routes.add_routes(edit router)
+  router.background(cleanup.run)
   router.health("/healthz", () => true)
 }
 
