@@ -46,9 +46,9 @@ pub fn hire(name: Str, role: Str) -> TestClient {
 
 pub data Guest { client: TestClient, token: Text }
 
-pub fn new_guest() -> Guest {
+pub fn new_guest(name: Str = "a") -> Guest {
   token = anonymous().post("/guests", "").text_at("token")
-  Guest { client: as_user("guest").with_header("authorization", "Bearer {token}"), token }
+  Guest { client: as_user("{name}_guest").with_header("authorization", "Bearer {token}"), token }
 }
 
 pub fn limit_consoles(limit: Int) {
