@@ -7,8 +7,9 @@ import sql { Row }
 import uuid
 import server/auth { Owner }
 import server/db { Tx }
-import server/http { Staff }
+import server/http { SignedIn, Staff }
 import server/members_sql
+import server/rate
 import server/tables
 import server/verbs { NoDatabase }
 import ./coupons { Coupon }
@@ -37,6 +38,22 @@ pub fn sign_in(request: http.SignInRequest) -> auth.SignIn<Text> {
 
   auth.restrict_to_routes_of_kind("guest_cart", guest)
 }
+
+// A guest or an account that's changing its cart. Removals and merges are kept for good, so this
+// limits how fast they can pile up.
+pub check Editor { caller: SignedIn<Text> }
+
+const cart_changes = rate.Rate { name: "cart_changes", n: 5_000, per: 24h, burst: 2_000 }
+
+pub Editor is verbs.Caller<Text> {
+  checks = []
+  fn enter(by: SignedIn<Text>, _request: http.Request) { rate.enforce(cart_changes, by.id) }
+  fn admit(take by: SignedIn<Text>, _given: (), edit _tx: NoDatabase) -> Editor {
+    Editor { caller: by }
+  }
+}
+
+pub fn Editor.owner(self) -> Owner { @caller.owner() }
 
 fn check_role(staff: Staff<Text>, needed: Role) {
   claim succeeds == (staff.role == Int(needed) or staff.role == Int(Role.admin))

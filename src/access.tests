@@ -9,7 +9,10 @@ with Keys, keys.KeyChecks = shop.secrets()
 fn set_up_shopper(name: Str) -> Customer {
   shop.offer([("five", shop.five_off)])
   admin = shop.sign_in("admin")
-  _ = admin.put("/products/wrap", `{"name":"Gift wrap","kind":"add_on","price_cents":300}`)
+  _ = admin.put(
+    "/products/wrap",
+    `{"name":"Gift wrap","kind":"add_on","price_cents":300,"purchase_limit":9}`,
+  )
 
   (shopper, merged, browsing) =
     (shop.sign_up(name), shop.new_guest("{name}_merged"), shop.new_guest(name))

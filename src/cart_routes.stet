@@ -6,7 +6,7 @@ import server/db { Tx }
 import server/http { Anyone, SignedIn }
 import server/rate
 import server/verbs { Verbs }
-import ./access
+import ./access { Editor }
 import ./addresses { Address, Entered }
 import ./cart_view { CartView }
 import ./carts { Cart }
@@ -59,7 +59,7 @@ data WantedLine is Json {
   quantity: Quantity,
 }
 
-fn set_line(shopper: SignedIn<Text>, edit tx: Tx, wanted: WantedLine) -> CartView {
+fn set_line(shopper: Editor, edit tx: Tx, wanted: WantedLine) -> CartView {
   saved = carts.update(edit tx, shopper.owner(), (same, cart, now) => {
     product = same.find<Product>(access.all_products(), wanted.product)
       else fail error.new(422, "There's no such product.", code: "unknown_product")
@@ -92,7 +92,7 @@ fn line_error(refusal: Refusal) -> error.Error {
   }
 }
 
-fn remove_line(shopper: SignedIn<Text>, edit tx: Tx, id: Str) -> CartView {
+fn remove_line(shopper: Editor, edit tx: Tx, id: Str) -> CartView {
   saved = carts.update(edit tx, shopper.owner(), (same, cart, now) => {
     gone = cart.lines.remove(error.found(find_line(cart, id)))
     removals.record(edit same, shopper.owner(), gone.map(carts.line_id), now)
@@ -116,7 +116,7 @@ fn find_item(cart: Cart, id: Str) -> Item {
 
 // ## Coupons
 
-fn add_coupon(shopper: SignedIn<Text>, edit tx: Tx, code: Code) -> CartView {
+fn add_coupon(shopper: Editor, edit tx: Tx, code: Code) -> CartView {
   entered = code.upper_ascii()
   saved = carts.update(edit tx, shopper.owner(), (same, cart, now) => {
     cart.coupons[entered] = now
@@ -135,7 +135,7 @@ fn add_coupon(shopper: SignedIn<Text>, edit tx: Tx, code: Code) -> CartView {
   cart_view.show(edit tx, saved)
 }
 
-fn remove_coupon(shopper: SignedIn<Text>, edit tx: Tx, code: Code) -> CartView {
+fn remove_coupon(shopper: Editor, edit tx: Tx, code: Code) -> CartView {
   entered = code.upper_ascii()
   saved = carts.update(edit tx, shopper.owner(), (same, cart, now) => {
     _ = error.found(cart.coupons.swap_remove(entered))
@@ -148,7 +148,7 @@ fn remove_coupon(shopper: SignedIn<Text>, edit tx: Tx, code: Code) -> CartView {
 // ## Addresses
 
 // If the cart has a duplicate, this spelling replaces it.
-fn add_address(shopper: SignedIn<Text>, edit tx: Tx, address: Address) -> CartView {
+fn add_address(shopper: Editor, edit tx: Tx, address: Address) -> CartView {
   saved = carts.update(edit tx, shopper.owner(), (_, cart, now) => {
     cart.addresses[address.key()] = Entered { address, added: now }
   })
@@ -156,7 +156,7 @@ fn add_address(shopper: SignedIn<Text>, edit tx: Tx, address: Address) -> CartVi
   cart_view.show(edit tx, saved)
 }
 
-fn remove_address(shopper: SignedIn<Text>, edit tx: Tx, id: Text) -> CartView {
+fn remove_address(shopper: Editor, edit tx: Tx, id: Text) -> CartView {
   saved = carts.update(edit tx, shopper.owner(), (same, cart, now) => {
     keys = cart.addresses.keys()
     cart.addresses.swap_remove(error.found(keys.first_where(key => carts.address_id(key) == id)))

@@ -8,7 +8,7 @@ import server/http { SignedIn }
 import server/members_sql
 import server/owned
 import server/verbs { Verbs }
-import ./access { Agent, Merges }
+import ./access { Agent, Editor, Merges }
 import ./cart_view { CartView }
 import ./explanation { Change }
 import ./merges { Merge }
@@ -30,7 +30,7 @@ fn MergeView.new(merge: Merge) -> MergeView {
 data GuestCart is Json { guest_token: Text }
 data MergeReply is Json { is_repeat: Bool, merge: MergeView, cart: CartView }
 
-fn merge_carts(shopper: SignedIn<Text>, edit tx: Tx, from: GuestCart) -> MergeReply {
+fn merge_carts(shopper: Editor, edit tx: Tx, from: GuestCart) -> MergeReply {
   outcome = merges.merge(edit tx, shopper.owner(), from.guest_token)
   MergeReply {
     is_repeat: outcome.is_repeat,

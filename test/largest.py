@@ -1,0 +1,74 @@
+#!/usr/bin/env python3
+"""Merges the largest carts that the quotas allow, with the longest texts and the highest prices."""
+import time
+from concurrent.futures import ThreadPoolExecutor
+
+from harness import call, log_in, new_guest, ok, server
+
+LINES, COUPONS, ADDRESSES, UNITS, PRICE = 500, 100, 100, 9999, 10**9
+PRODUCT, WRAP = "p" * 64, "w" * 64
+
+
+def long_text(n):
+    return "\N{WRAPPED PRESENT}" * 196 + f"{n:04}"
+
+
+def line(product, n):
+    return {"product": product, "seller": "s" * 64, "personalization": long_text(n), "quantity": UNITS}
+
+
+def address(n):
+    parts = ["recipient", "line1", "line2", "city", "region", "postal_code"]
+    return {part: long_text(n) for part in parts} | {"country": "US"}
+
+
+def fill(token):
+    for n in range(LINES // 2):
+        cart = ok("PUT", "/cart/lines", token, line(PRODUCT, n))
+    for item in cart["lines"]:
+        ok("PUT", "/cart/lines", token, line(WRAP, 0) | {"add_on_to": item["id"]})
+    for n in range(COUPONS):
+        ok("PUT", f"/cart/coupons/{n:064}", token)
+    for n in range(ADDRESSES):
+        ok("PUT", "/cart/addresses", token, address(n))
+
+    for path, body in [
+        ("/cart/lines", line(PRODUCT, LINES)),
+        (f"/cart/coupons/{COUPONS:064}", None),
+        ("/cart/addresses", address(ADDRESSES)),
+    ]:
+        assert call("PUT", path, token, body)[1]["error"] == "cart_full"
+
+
+with server():
+    admin = log_in("/sign-in", "admin")
+    for product, kind in [(PRODUCT, "item"), (WRAP, "add_on")]:
+        ok("PUT", f"/products/{product}", admin, {"name": long_text(0), "kind": kind, "price_cents": PRICE})
+    for n in range(COUPONS + 1):
+        ok("PUT", f"/coupons/{n:064}", admin, {"percent_off": 100, "cents_off": PRICE, "is_exclusive": False})
+
+    ann, guest = log_in("/sign-up", "ann"), new_guest()
+    with ThreadPoolExecutor() as pool:
+        list(pool.map(fill, [ann, guest]))
+
+    started = time.monotonic()
+    merged = ok("POST", "/merges", ann, {"guest_token": guest})
+    print(f"The largest merge took {time.monotonic() - started:.2f} s.")
+    assert len(merged["merge"]["changes"]) == LINES + COUPONS + ADDRESSES
+    assert merged["cart"]["discount_cents"] == LINES * UNITS * PRICE
+    assert ok("GET", f"/support/merges/{merged['merge']['id']}", admin) == merged["merge"]
+
+    # A merge that wouldn't fit changes neither cart, and works once there's room.
+    extra = new_guest()
+    extra_cart = ok("PUT", "/cart/lines", extra, line(PRODUCT, LINES))
+    assert call("POST", "/merges", ann, {"guest_token": extra})[1]["error"] == "cart_full"
+    assert ok("GET", "/cart", ann) == merged["cart"] and ok("GET", "/cart", extra) == extra_cart
+
+    limited = {"name": long_text(0), "kind": "item", "price_cents": PRICE, "purchase_limit": UNITS}
+    ok("PUT", f"/products/{PRODUCT}", admin, limited)
+    assert ok("POST", "/merges", ann, {"guest_token": extra})["cart"]["lines"] == extra_cart["lines"]
+
+    # One cart may make 2,000 changes at once, and gets a few more each minute.
+    eager = new_guest()
+    statuses = [call("DELETE", "/cart/lines/none", eager)[0] for _ in range(2050)]
+    assert set(statuses[:2000]) == {404} and 429 in statuses
