@@ -31,6 +31,7 @@ pub data Merged { usable: List<Coupon>, chosen: List<Coupon>, subtotal: Subtotal
 
 // `subtotal` is that of the merged lines.
 pub fn merge(candidates: [Candidate], subtotal: Subtotal, now: Moment) -> Merged {
+  claim result.chosen == coupons.best(usable(candidates, now), subtotal)
   claim coupons.is_allowed(result.chosen)
   claim every coupon in result.chosen {
     any entry in candidates { entry.coupon == coupon and entry.is_usable(now) }

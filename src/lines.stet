@@ -78,6 +78,9 @@ pub type Refusal = over_limit | more_add_ons_than_items
 // lowered with it.
 pub fn Lines.set_quantity(edit self, key: LineKey, quantity: Quantity, limit: Units?, now: Tick) {
   claim if succeeds { @quantity(key) == quantity } else { identical(self, old self) }
+  claim if succeeds and quantity > (old self).quantity(key) and limit is some(most) {
+    @total(key.item.product) <= most
+  }
 
   before = @quantity(key)
   if key.parent is some(item) and quantity > @quantity(LineKey { item }) {
