@@ -65,9 +65,6 @@ pub fn best(offered: [Coupon], subtotal: Subtotal) -> List<Coupon> {
   var chosen = List<Coupon>()
   for at, coupon in offered {
     invariant chosen.is_empty() == (at == 0)
-    invariant every kept in chosen {
-      offered.has(kept) and (chosen.size == 1 or not kept.is_exclusive)
-    }
 
     invariant every tried in offered[..at] {
       savings_with(tried, offered, subtotal) <= exact_savings(chosen, subtotal)

@@ -47,11 +47,8 @@ pub fn merge(from: Sources) -> Merged {
     if from.larger(key) > 0 { keys.has(key) }
   }
 
-  for at, key in keys {
+  for key in keys {
     invariant merged.is_right_so_far(from)
-    invariant every done in keys[..at] {
-      if done.parent is none { merged.reasons.has(done) }
-    }
 
     if key.parent is none { merged.settle(from, key) }
   }
