@@ -6,6 +6,7 @@ import sql
 import server/db { Schema }
 import server/scenarios { Reply, TestClient, anonymous, as_user }
 import server/test_db
+import ./addresses { Address }
 import ./database
 import ./main
 
@@ -95,6 +96,10 @@ pub fn messages(merged: Reply) -> List<Text> {
   )
 }
 
+pub fn reasons(merged: Reply) -> List<Text> {
+  List.filled_by(merged.int_at("merge.changes.size"), i => merged.text_at("merge.changes.{i}.reason"))
+}
+
 pub const five_off: Str = `{"cents_off":500,"is_exclusive":false}`
 pub const fifth_off: Str = `{"percent_off":20,"is_exclusive":true}`
 
@@ -114,4 +119,24 @@ pub fn enter_coupon(shopper: TestClient, code: Str) -> Reply {
 pub fn enter_address(shopper: TestClient, line1: Str) -> Reply {
   address = json.object().put("recipient", "Ann Lee").put("line1", line1)
   shopper.put("/cart/addresses", address.put("city", "Leeds").put("country", "GB").finish())
+}
+
+pub fn in_salem(line1: Str) -> Address {
+  Address { recipient: "Ann Lee", line1, city: "Salem", region: "OR", postal_code: "97301", country: "US" }
+}
+
+// Returns the address's id.
+pub fn put_address(shopper: TestClient, address: Address) -> Text {
+  cart = shopper.put("/cart/addresses", json.encode(address))
+  cart.text_at("addresses.{cart.int_at("addresses.size") - 1}.id")
+}
+
+pub fn remove_address(shopper: TestClient, id: Str) {
+  expect shopper.delete("/cart/addresses/{id}").status() == 200
+}
+
+// The first line of each of the cart's addresses.
+pub fn streets(shopper: TestClient) -> List<Text> {
+  cart = shopper.get("/cart")
+  List.filled_by(cart.int_at("addresses.size"), i => cart.text_at("addresses.{i}.address.line1"))
 }
