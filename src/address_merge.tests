@@ -4,6 +4,7 @@ import ./addresses { Address }
 import ./shop {
   in_salem, new_guest, put_address, reasons, remove_address, sign_up, streets, with_shop,
 }
+import ./spellings
 
 with scenarios
 with Keys, keys.KeyChecks = shop.secrets()
@@ -69,4 +70,36 @@ test "entering initials another way respells the address, and its id still works
     remove_address(guest, ids[0])
     expect streets(guest) == []
   })
+}
+
+// ## Any initials, in any part of an address
+
+// Tries the pair in each place where addresses are compared.
+fn expect_treated_as(is_same: Bool, first: Address, second: Address) {
+  with_shop(() => {
+    (ann, guest, remover, both) = (sign_up("ann"), new_guest(), new_guest(), new_guest().client)
+    _ = (put_address(both, first), put_address(both, second))
+    expect streets(both).size == if is_same { 1 } else { 2 }
+
+    _ = put_address(ann, first)
+    remove_address(remover.client, put_address(remover.client, second))
+    _ = shop.merge(ann, remover)
+    expect streets(ann).is_empty() == is_same
+
+    _ = (put_address(ann, first), put_address(guest.client, second))
+    expect reasons(shop.merge(ann, guest)) == [if is_same { "combined" } else { "added" }]
+    expect streets(ann).size == streets(both).size and streets(ann)[0] == first.line1
+  })
+}
+
+test "however initials are written, it's one address" (seed: u64) {
+  set_time_limit(5m)
+  (first, second) = spellings.same_pair(seed)
+  expect_treated_as(is_same: true, first, second)
+}
+
+test "running a word or a number into its neighbor makes another address" (seed: u64) {
+  set_time_limit(5m)
+  (first, second) = spellings.different_pair(seed)
+  expect_treated_as(is_same: false, first, second)
 }

@@ -97,7 +97,10 @@ pub fn messages(merged: Reply) -> List<Text> {
 }
 
 pub fn reasons(merged: Reply) -> List<Text> {
-  List.filled_by(merged.int_at("merge.changes.size"), i => merged.text_at("merge.changes.{i}.reason"))
+  List.filled_by(
+    merged.int_at("merge.changes.size"),
+    i => merged.text_at("merge.changes.{i}.reason"),
+  )
 }
 
 pub const five_off: Str = `{"cents_off":500,"is_exclusive":false}`
@@ -122,7 +125,14 @@ pub fn enter_address(shopper: TestClient, line1: Str) -> Reply {
 }
 
 pub fn in_salem(line1: Str) -> Address {
-  Address { recipient: "Ann Lee", line1, city: "Salem", region: "OR", postal_code: "97301", country: "US" }
+  Address {
+    recipient: "Ann Lee",
+    line1,
+    city: "Salem",
+    region: "OR",
+    postal_code: "97301",
+    country: "US",
+  }
 }
 
 // Returns the address's id.

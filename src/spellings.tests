@@ -1,0 +1,70 @@
+// Draws pairs of addresses that are known to be the same, or to differ, from how they're made.
+import random { Rng }
+import ./addresses { Address }
+
+const letters: List<Text> = ["A", "S", "T", "o", "É", "İ", "Ж"]
+const words: List<Text> = ["Park", "Oak", "La", "St", "Street", "1", "23rd", "十"]
+
+fn pick(edit rng: Rng, choices: [Text]) -> Text { choices[rng.below(choices.size)] }
+
+fn draw_initials(edit rng: Rng) -> List<Text> {
+  List.filled_by(1 + rng.below(6), _ => pick(edit rng, letters))
+}
+
+fn write(edit rng: Rng, initials: [Text]) -> Text {
+  initials.join(pick(edit rng, ["", ".", ". "])) + pick(edit rng, ["", "."])
+}
+
+// The recipient, the street's two lines, the city and the region.
+type Parts = List<Text>
+const part_count = 5
+
+fn address(parts: Parts) -> Address {
+  Address {
+    recipient: parts[0],
+    line1: parts[1],
+    line2: parts[2],
+    city: parts[3],
+    region: parts[4],
+    country: "US",
+  }
+}
+
+fn draw_parts(edit rng: Rng) -> (Parts, Parts) {
+  var first: Parts = List.filled(part_count, ""), second: Parts = List.filled(part_count, "")
+  for part in 0..part_count {
+    for _ in 0..=rng.below(3) {
+      piece: List<Text> = if rng.below(2) == 0 {
+        draw_initials(edit rng)
+      } else {
+        [pick(edit rng, words)]
+      }
+
+      first[part] += "{write(edit rng, piece)} "
+      second[part] += "{write(edit rng, piece)} "
+    }
+  }
+
+  (first, second)
+}
+
+// One address, with its initials written in two ways.
+pub fn same_pair(seed: u64) -> (Address, Address) {
+  var rng = random.new(seed)
+  (first, second) = draw_parts(edit rng)
+  (address(first), address(second))
+}
+
+// Two addresses, of which the second runs an ordinary word or a number into its neighbor.
+pub fn different_pair(seed: u64) -> (Address, Address) {
+  var rng = random.new(seed)
+  var (first, second) = draw_parts(edit rng)
+  others = [pick(edit rng, words), pick(edit rng, letters), draw_initials(edit rng).join("")]
+  var neighbors = [pick(edit rng, words), pick(edit rng, others)]
+  rng.shuffle(edit neighbors)
+
+  part = rng.below(part_count)
+  first[part] += neighbors.join(pick(edit rng, [" ", ".", ". "]))
+  second[part] += neighbors.join("")
+  (address(first), address(second))
+}
