@@ -1,7 +1,7 @@
 # Notes
 
 ## Open questions
-None.
+- **Is a lone letter always an initial?** Here it is, since "N E St" has to go on matching "N.E. St", and periods mustn't matter. So North E Street, if it's written "N E St", matches "NE St", and "Unit A, B" matches "Unit AB".
 
 ## Rules that must always hold
 1. A line that's in both of my carts gets the larger quantity, never the sum. I lose nothing unless another rule takes it.
@@ -11,6 +11,9 @@ None.
 5. I never have an add-on without the item it belongs to, or more add-ons than items.
 6. A merge never leaves me with coupons that can't be combined, and keeps the ones that save me most.
 7. Every change is explained. Only I see my cart, and only I and support agents see the explanation.
+8. Writing initials with or without periods never gives me a second copy of an address.
+9. An address that I removed after I last entered it stays removed, in either spelling.
+10. Different house numbers or street names are never folded together.
 
 ## Other rules
 - Personalizations match apart from spaces at the ends and how accents are encoded. Case counts.
@@ -26,7 +29,16 @@ None.
 - An exclusive coupon can't be combined with any other, and all the rest can be. The coupons that save most on the merged cart win, and the saved cart's win a tie. Codes ignore case.
 - A coupon is worth its percentage of the whole subtotal, rounded down, plus its cents. Under its minimum spend it's worth nothing, but can stay in the cart.
 - Entering a coupon that can't be combined is refused. If a cart's coupons expire or are made exclusive later, the best allowed choice has `is_applied`.
-- Addresses are duplicates if they differ only in case, spacing, periods, commas, #, where the street's lines break, a postal code's hyphens, or common English abbreviations such as St and Apt. The recipient has to match too. A merge keeps the saved spelling.
+- Two addresses are duplicates if their recipient, street, city, region, postal code and country all match. Case and how accents are encoded never count, and these are the only other differences that are overlooked:
+  - In the recipient, street, city and region, any run of spaces, periods, commas and # is one break between words, as is the step from `line1` to `line2`. A break at either end is ignored.
+  - Initials that stand side by side match the word that they spell, so "PO", "P.O.", "P. O." and "P O" all match, as do "SW A St" and "S.W. A St". An initial is a word of one letter, with any accents. A digit, a Chinese character or a Korean syllable isn't one.
+  - Every other break has to be in both addresses. "S. Park" isn't "Spark", "1.5" isn't "15", and "12 A" isn't "12A".
+  - In the street, Apartment, Avenue, Boulevard, Court, Drive, Lane, Road, Street and Suite count as Apt, Ave, Blvd, Ct, Dr, Ln, Rd, St and Ste. That comes before matching, and also applies to a whole run of initials that spells one, such as "D.R.I.V.E."
+  - In a postal code, spaces, periods, commas, # and hyphens are ignored.
+- A cart shows an address as it was last entered, even an older cart that holds two spellings. A merge keeps the saved spelling.
+- If a spelling fits several different addresses in a cart, as "S.P.A.R.K." fits "S. Park" and "Spark", it's taken for the one that was entered last, in that one's spelling. The others stay.
+- An address keeps its id when it's respelled, unless its initials stand beside others, as in "SW A" and "S.W. A".
+- A removal that was saved before initials were matched holds against the spelling that was removed. Only a hash of it was kept, so the other spelling alone doesn't find it.
 - A product has one price, and sellers aren't checked.
 - A product's kind can't change, and products and coupons aren't deleted.
 - A cart holds 500 lines of up to 9,999 units, 100 coupons and 100 addresses. A text has up to 200 characters, and a price up to a billion cents. A merge that wouldn't fit gets 409 `cart_full`, and changes neither cart.

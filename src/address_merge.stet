@@ -1,11 +1,51 @@
 // Merges two carts' addresses, and says what became of each.
 import ./addresses { AddressKey, Entered }
+import ./outlines { Outline }
 import ./ticks { History, Tick }
 
+// Duplicates have the same key here, however they're spelled.
 pub data Sources {
   saved: Map<AddressKey, Entered>,
   guest: Map<AddressKey, Entered>,
   removed: Map<AddressKey, Tick>,
+}
+
+// Gives each of the guest's addresses the key of its duplicate in the saved cart, and finds when
+// each address was last removed. Neither cart has duplicates of its own.
+pub fn pair_up(saved: [Entered], guest: [Entered], removals: [(Outline, Tick)]) -> Sources {
+  guests = guest.map(entered => (entered.address.outline(), copy entered))
+  var from = Sources {
+    saved: addresses.without_duplicates(
+      saved.map(entered => respell_if_ambiguous(entered, guests))
+    ),
+    guest: Map(),
+    removed: Map(),
+  }
+
+  saved_outlines = from.saved.map((key, entered) => (entered.address.outline(), copy key))
+  var spellings = Map<AddressKey, List<Outline>>()
+  for (outline, key) in saved_outlines { spellings[key] = [outline] }
+  for (outline, entered) in guests {
+    duplicate = saved_outlines.last_where(((other, _)) => other.matches(outline))
+    key = if duplicate is some((_, saved_key)) { copy saved_key } else { entered.address.key() }
+    from.guest[key] = entered
+    spellings.get_or_insert(key, []).push(outline)
+  }
+
+  // A removal has to match both carts' spellings, or one of "Spark" could reach "S. Park".
+  for key, both in spellings {
+    matching = removals.filter(((removed, _)) => both.all(outline => outline.matches(removed)))
+    if matching.map(((_, at)) => at).max() is some(last) { from.removed[key] = last }
+  }
+
+  from
+}
+
+// A saved "S.P.A.R.K." mustn't swallow both "S. Park" and "Spark", so it's taken for the later one.
+fn respell_if_ambiguous(saved: Entered, guests: [(Outline, Entered)]) -> Entered {
+  outline = saved.address.outline()
+  [_, .., (_, last)] = guests.filter(((other, _)) => other.matches(outline)) else return saved
+  Entered { address: last.address, added: saved.added }
 }
 
 pub type Reason = kept | added | combined | stays_removed

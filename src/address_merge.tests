@@ -1,5 +1,9 @@
 import keys
+import server/auth { Owner }
+import server/db
 import server/scenarios
+import server/test_db
+import ./access
 import ./addresses { Address }
 import ./shop {
   in_salem, new_guest, put_address, reasons, remove_address, sign_up, streets, with_shop,
@@ -69,6 +73,93 @@ test "entering initials another way respells the address, and its id still works
     expect streets(guest) == ["P. O. Box 5"]
     remove_address(guest, ids[0])
     expect streets(guest) == []
+  })
+}
+
+test "an address that's entered again after its removal is kept, in either spelling" {
+  with_shop(() => {
+    (ann, guest) = (sign_up("ann"), new_guest())
+    remove_address(ann, put_address(ann, in_salem("100 SW A St")))
+    _ = put_address(guest.client, in_salem("100 S.W. A St."))
+    expect reasons(shop.merge(ann, guest)) == ["added"]
+  })
+}
+
+// ## Initials that could be either of two streets
+
+const s_park: Str = "100 S. Park Ave"
+const spark: Str = "100 Spark Ave"
+const either: Str = "100 S.P.A.R.K. Ave"
+
+test "a spelling that fits two streets doesn't fold them together" {
+  (saved, entered): (List<Text>, List<Text>) = each(
+    ([s_park, spark, either], []),
+    ([s_park, spark], [either]),
+    ([either], [s_park, spark]),
+    ([either], [spark, s_park]),
+  )
+  with_shop(() => {
+    (ann, guest) = (sign_up("ann"), new_guest())
+    for line1 in saved { _ = put_address(ann, in_salem(line1)) }
+    for line1 in entered { _ = put_address(guest.client, in_salem(line1)) }
+    expect reasons(shop.merge(ann, guest)).size == entered.size
+    expect streets(ann).sorted() == [s_park, spark]
+  })
+}
+
+test "nor does it carry a removal from one street to the other" {
+  with_shop(() => {
+    (ann, guest) = (sign_up("ann"), new_guest())
+    _ = (put_address(ann, in_salem(s_park)), put_address(guest.client, in_salem(either)))
+    remove_address(ann, put_address(ann, in_salem(spark)))
+    expect reasons(shop.merge(ann, guest)) == ["combined"] and streets(ann) == [s_park]
+  })
+}
+
+// ## Rows that were saved before initials were matched
+// The ids here came from the build that saved such rows.
+
+const older_ids: List<(Text, Text)> = [
+  ("PO Box 5", "54c2273f82bd8a8e6255808281b4d73d"),
+  ("P.O. Box 5", "8ce8acb8bf670da306a8ecf63c1645ab"),
+  ("100 S.W. A Street", "f4e5c3c39a5038b85785572ac4f193f9"),
+  ("100 SW A St", "693db3082caa859a0b584a1e70981d26"),
+]
+
+fn anns_owner() -> Owner {
+  test_db.owner(shop.send_login("/sign-in", "ann").text_at("id"))
+}
+
+test "an older cart that has both spellings shows the last, and removing that removes both" {
+  with_shop(() => with db.Pool = db.new_pool(), db.Db = test_db.of_scene() {
+    (ann, owner) = (sign_up("ann"), anns_owner())
+    _ = shop.put_line(ann, "mug", 1)  // This makes the cart's row.
+    for (line1, _) in older_ids {
+      _ = db.execute("""
+        insert into {access.cart_addresses(owner)}
+          (recipient, line1, line2, city, region, postal_code, country, added)
+        values ('Ann Lee', {line1}, '', 'Salem', 'OR', '97301', 'US', nextval('tick'))
+        """)
+    }
+
+    expect reasons(shop.merge(ann, new_guest())) == []
+    expect streets(ann) == ["P.O. Box 5", "100 SW A St"]
+    remove_address(ann, each(older_ids[1].1, ann.get("/cart").text_at("addresses.0.id")))
+    expect streets(ann) == ["100 SW A St"]
+  })
+}
+
+test "an older removal holds against the spelling that was removed" {
+  (line1, id) = older_ids[each(0..older_ids.size)]
+  with_shop(() => with db.Pool = db.new_pool(), db.Db = test_db.of_scene() {
+    (ann, owner, guest) = (sign_up("ann"), anns_owner(), new_guest())
+    _ = put_address(guest.client, in_salem(line1))
+    _ = shop.put_line(ann, "mug", 1)  // This makes the cart's row.
+    _ = db.execute(
+      "insert into {access.removals(owner)} (subject, removed) values ({id}, nextval('tick'))"
+    )
+
+    expect reasons(shop.merge(ann, guest)) == ["stays_removed"] and streets(ann) == []
   })
 }
 

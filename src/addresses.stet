@@ -3,6 +3,7 @@
 import json { Json }
 import sql { Row }
 import unicode
+import ./outlines { Outline }
 import ./ticks { Tick }
 
 type Part = Text where it.char_count() <= 200
@@ -24,7 +25,24 @@ pub data Address is Json, Row {
 // An address in a cart, and when it was last entered.
 pub data Entered is Row { address: Address, added: Tick }
 
-// Two addresses are duplicates if their keys are equal.
+// Replays the entries, oldest first, so that each replaces its duplicate.
+pub fn without_duplicates(entries: [Entered]) -> Map<AddressKey, Entered> {
+  var kept = List<(Outline, Entered)>()
+  for entered in entries.sorted_by(entry => entry.added) {
+    outline = entered.address.outline()
+    duplicates = kept.filter(((other, _)) => other.matches(outline))
+
+    // "S.P.A.R.K." mustn't replace both "S. Park" and "Spark", so it enters the later one again.
+    (spelled, source) = if duplicates is [_, .., last] { last } else { (outline, entered) }
+    kept.retain(((other, _)) => not other.matches(spelled))
+    kept.push((spelled, Entered { address: source.address, added: entered.added }))
+  }
+
+  Map.of(kept, ((_, entered)) => (entered.address.key(), copy entered))
+}
+
+// Names an address within a cart. Addresses with equal keys are duplicates, but so are some others,
+// such as "SW A St" and "S.W. A St", so compare their outlines.
 pub data AddressKey is Json {
   recipient: List<Text>,
   street: List<Text>,
@@ -34,12 +52,25 @@ pub data AddressKey is Json {
   country: Text,
 }
 
-pub fn Address.key(self) -> AddressKey {
+pub fn Address.key(self) -> AddressKey { @key_by(text => join_initials(words(text), "")) }
+
+// Tells "P.O. Box" from "PO Box". Saved removals are named by a hash of this, so it can't change.
+pub fn Address.spelled_key(self) -> AddressKey { @key_by(words) }
+
+// Two addresses are duplicates if their outlines match.
+pub fn Address.outline(self) -> Outline {
+  key = @key_by(text => join_initials(words(text), "."))
+  parts = [key.recipient, key.street, key.city, key.region].map(part => part.join(" "))
+  Outline("{parts.join(",")},{key.postal_code},{key.country}")
+}
+
+fn Address.key_by(self, split: fn(Str) -> List<Text>) -> AddressKey {
   AddressKey {
-    recipient: words(@recipient),
-    street: words("{@line1} {@line2}").map(word => copy (abbreviation(word) else word)),
-    city: words(@city),
-    region: words(@region),
+    recipient: split(@recipient),
+    street: split("{@line1} {@line2}")
+      .map(word => copy (abbreviation(word.replace(".", "")) else word)),
+    city: split(@city),
+    region: split(@region),
     postal_code: words(@postal_code).join("").replace("-", ""),
     country: @country.upper_ascii(),
   }
@@ -49,6 +80,24 @@ pub fn Address.key(self) -> AddressKey {
 fn words(text: Str) -> List<Text> {
   folded = unicode.name_key(text).replace(".", " ").replace(",", " ").replace("#", " ")
   unicode.words(folded).map(word => copy word)
+}
+
+// Makes one word of each run of initials.
+fn join_initials(all: [Text], separator: Str) -> List<Text> {
+  var joined = List<Text>()
+  for run in all.chunks_by(word => is_initial(word)) {
+    if is_initial(run[0]) { joined.push(run.join(separator)) } else { joined.extend(run) }
+  }
+
+  joined
+}
+
+// A Chinese character or a Korean syllable is a whole word or number.
+fn is_initial(word: Str) -> Bool {
+  word.chars.first() is some(letter)
+    and unicode.is_letter(letter)
+    and unicode.script(letter) is not :han | :hangul
+    and unicode.first_graphemes(word, 1) == word
 }
 
 // The points of the compass aren't here, since a town can have both E Street and East Street.

@@ -1,3 +1,7 @@
+import ./spellings
+
+fn are_duplicates(a: Address, b: Address) -> Bool { a.outline().matches(b.outline()) }
+
 const home = Address {
   recipient: "Ann Lee",
   line1: "12 Main Street",
@@ -14,7 +18,7 @@ test "case, spacing, punctuation and abbreviations don't make another address" {
     Address { ..home, line1: "12 Main St., Apt #4", line2: "" },
     Address { ..home, postal_code: "k1a-0b1" },
   ] {
-    expect same.key() == home.key()
+    expect same.key() == home.key() and are_duplicates(same, home)
   }
 }
 
@@ -34,4 +38,35 @@ test "any other difference does" {
     Address { ..home, country: "US" },
   ]
   expect Set.of(different.map(address => address.key())).size == different.size
+  for a in different { expect different.count(b => are_duplicates(a, b)) == 1 }
+}
+
+fn is_same_street(a: Text, b: Text) -> Bool {
+  are_duplicates(Address { ..home, line1: a }, Address { ..home, line1: b })
+}
+
+test is_same_street {
+  "9 NE M.L.K. Blvd", "9 N.E. MLK Boulevard" => true
+  "P O Box 5", "po box 5"                    => true
+  "1 D.R.I.V.E. Plaza", "1 DRIVE Plaza"      => true
+  "100 S. Oak St", "100 Soak St"             => false
+  "100 E. La Palma", "100 Ela Palma"         => false
+  "100 W E St", "100 West"                   => false
+  "12 A St", "12A St"                        => false
+  "1.2. Oak St", "12 Oak St"                 => false
+  "P.O. Box 5", "POBox 5"                    => false
+}
+
+test "initials don't run from one part of an address into the next" {
+  expect not are_duplicates(
+    Address { ..home, city: "A.B.", region: "C." },
+    Address { ..home, city: "A.", region: "B.C." },
+  )
+}
+
+test "drawn pairs match just when they're the same address" (seed: u64) {
+  (a, same) = spellings.same_pair(seed)
+  expect are_duplicates(a, same) and are_duplicates(same, a)
+  (b, other) = spellings.different_pair(seed)
+  expect not are_duplicates(b, other) and not are_duplicates(other, b) and b.key() != other.key()
 }

@@ -150,7 +150,8 @@ fn remove_coupon(shopper: Editor, edit tx: Tx, code: Code) -> CartView {
 // If the cart has a duplicate, this spelling replaces it.
 fn add_address(shopper: Editor, edit tx: Tx, address: Address) -> CartView {
   saved = carts.update(edit tx, shopper.owner(), (_, cart, now) => {
-    cart.addresses[address.key()] = Entered { address, added: now }
+    entered = Entered { address, added: now }
+    cart.addresses = addresses.without_duplicates(cart.addresses.values() + [entered])
   })
 
   cart_view.show(edit tx, saved)
@@ -158,10 +159,21 @@ fn add_address(shopper: Editor, edit tx: Tx, address: Address) -> CartView {
 
 fn remove_address(shopper: Editor, edit tx: Tx, id: Text) -> CartView {
   saved = carts.update(edit tx, shopper.owner(), (same, cart, now) => {
-    keys = cart.addresses.keys()
-    cart.addresses.swap_remove(error.found(keys.first_where(key => carts.address_id(key) == id)))
-    removals.record(edit same, shopper.owner(), [id], now)
+    address = error.found(find_address(cart, id))
+    cart.addresses.swap_remove(address.key())
+    removals.record_address(edit same, shopper.owner(), address, now)
   })
 
   cart_view.show(edit tx, saved)
+}
+
+// Older replies and explanations gave an address the id of its spelling.
+fn find_address(cart: Cart, id: Str) -> Address? {
+  for key, entered in cart.addresses {
+    if carts.address_id(key) == id or carts.spelling_id(entered.address) == id {
+      return entered.address
+    }
+  }
+
+  none
 }

@@ -9,7 +9,7 @@ import server/auth { Owner }
 import server/db { Tx }
 import server/row
 import ./access
-import ./addresses { AddressKey, Entered }
+import ./addresses { Address, AddressKey, Entered }
 import ./lines { Item, Line, LineKey, Lines, Quantity }
 import ./products { Code }
 import ./ticks { Tick }
@@ -28,6 +28,9 @@ pub fn parent_id(key: LineKey) -> Text? { key.parent.map(item => line_id(LineKey
 pub fn coupon_id(code: Text) -> Text { "coupon:{code}" }
 
 pub fn address_id(key: AddressKey) -> Text { digest(json.encode(key)) }
+
+// Names an address as it was spelled.
+pub fn spelling_id(address: Address) -> Text { address_id(address.spelled_key()) }
 
 fn digest(text: Str) -> Text { codec.hex(sha256.sha256(text)[..16]) }
 
@@ -167,7 +170,7 @@ fn load_addresses(edit tx: Tx, owner: Owner) -> Map<AddressKey, Entered> {
     select recipient, line1, line2, city, region, postal_code, country, added
     from {access.cart_addresses(owner)} order by added
     """)
-  Map.of(rows, entered => (entered.address.key(), copy entered))
+  addresses.without_duplicates(rows)  // An older cart may hold both spellings of some initials.
 }
 
 fn save_addresses(edit tx: Tx, owner: Owner, held: Map<AddressKey, Entered>) {

@@ -113,5 +113,13 @@ pub Migrations is db.Schema {
         create index guest_cart_by_age on cart (changed_at) where guest_token_hash is not null
         """,
     ),
+    db.step("add_removal_outline", "alter table removal add outline jsonb").ignorable(),
+    db.step(
+      "index_removal_outlines",
+      """
+        create index concurrently if not exists removal_by_characters
+          on removal (owner, (outline ->> 'characters')) where outline is not null
+        """,
+    ),
   ]
 }

@@ -101,12 +101,10 @@ fn Both.merge_coupons(self, edit tx: Tx, subtotal: Subtotal) -> (Map<Text, Tick>
 }
 
 fn Both.merge_addresses(self, edit tx: Tx) -> (Map<AddressKey, Entered>, List<Change>) {
-  keys = @saved.addresses.keys() + @guest.addresses.keys()
-  from = address_merge.Sources {
-    saved: @saved.addresses,
-    guest: @guest.addresses,
-    removed: removals.find(edit tx, @account, keys, carts.address_id),
-  }
+  held =
+    (@saved.addresses.values() + @guest.addresses.values()).map(entered => copy entered.address)
+  removed = removals.find_addresses(edit tx, @account, held)
+  from = address_merge.pair_up(@saved.addresses.values(), @guest.addresses.values(), removed)
 
   merged = address_merge.merge(from)
   (copy merged.addresses, explanation.of_addresses(from, merged))

@@ -1,9 +1,13 @@
 // Remembers what a shopper deliberately removed, so that a merge doesn't bring it back. A guest
 // cart may turn up at any time, so an account's removals are kept for good.
+import json
 import sql { Row }
 import server/auth { Owner }
 import server/db { Tx }
 import ./access
+import ./addresses { Address }
+import ./carts
+import ./outlines { Outline }
 import ./ticks { Tick }
 
 // `subject` is the id of what was removed.
@@ -17,12 +21,23 @@ pub fn record(edit tx: Tx, owner: Owner, subjects: [Text], now: Tick) {
   )
 }
 
+// An address has many spellings, so its removal also has the outline that they're matched by.
+pub fn record_address(edit tx: Tx, owner: Owner, address: Address, now: Tick) {
+  tx.execute("""
+    insert into {access.removals(owner)} (subject, removed, outline)
+    values ({carts.spelling_id(address)}, {now}, {json.AsText(address.outline())})
+    on conflict (owner, subject) do update set removed = excluded.removed, outline = excluded.outline
+    """)
+}
+
 // Copies a guest's removals to an account, where they count in this merge and in later ones.
 pub fn inherit(edit tx: Tx, account: Owner, guest: Owner) {
   tx.execute("""
-    insert into {access.removals(account)} (subject, removed)
-    select subject, removed from {access.removals(guest)}
-    on conflict (owner, subject) do update set removed = greatest(removal.removed, excluded.removed)
+    insert into {access.removals(account)} (subject, removed, outline)
+    select subject, removed, outline from {access.removals(guest)}
+    on conflict (owner, subject) do update set
+      removed = greatest(removal.removed, excluded.removed),
+      outline = coalesce(removal.outline, excluded.outline)
     """)
 }
 
@@ -38,4 +53,20 @@ pub fn find<K: Key + Copy + Owned>(
     "select subject, removed from {access.removals(owner)} where subject = any({by_subject.keys()})"
   )
   Map.of(found, removal => (copy by_subject[removal.subject], removal.removed))
+}
+
+data AddressRemoval is Row { subject: Text, removed: Tick, outline: json.AsText<Outline>? }
+
+// Returns the removals that might match one of `held`. An older removal has no outline, so it's
+// only found by the spelling that was removed.
+pub fn find_addresses(edit tx: Tx, owner: Owner, held: [Address]) -> List<(Outline, Tick)> {
+  by_subject = Map.of(held, address => (carts.spelling_id(address), address.outline()))
+  characters = by_subject.map((_, outline) => copy outline.characters)
+  found = tx.all<AddressRemoval>("""
+    select subject, removed, outline from {access.removals(owner)}
+    where subject = any({by_subject.keys()}) or outline ->> 'characters' = any({characters})
+    """)
+  found.map(
+    removal => (copy (removal.outline?.value else by_subject[removal.subject]), removal.removed)
+  )
 }

@@ -22,6 +22,12 @@ def address(n):
     return {part: long_text(n) for part in parts} | {"country": "US"}
 
 
+def look_alike(n):
+    """These differ only in their last few spaces, so they're the slowest to tell apart."""
+    region = "1 " * 88 + "".join("1 " if n >> bit & 1 else "1" for bit in range(11)) + "1"
+    return {part: "1 " * 100 for part in address(n)} | {"region": region, "country": "US"}
+
+
 def fill(token):
     for n in range(LINES // 2):
         cart = ok("PUT", "/cart/lines", token, line(PRODUCT, n))
@@ -67,6 +73,16 @@ with server():
     limited = {"name": long_text(0), "kind": "item", "price_cents": PRICE, "purchase_limit": UNITS}
     ok("PUT", f"/products/{PRODUCT}", admin, limited)
     assert ok("POST", "/merges", ann, {"guest_token": extra})["cart"]["lines"] == extra_cart["lines"]
+
+    # Addresses are compared in pairs, with each other and with removals.
+    bo, twin = log_in("/sign-up", "bo"), new_guest()
+    for n in range(ADDRESSES, 1000):
+        [entered] = ok("PUT", "/cart/addresses", bo, look_alike(n))["addresses"]
+        ok("DELETE", f"/cart/addresses/{entered['id']}", bo)
+    for n in range(ADDRESSES):
+        for token in [bo, twin]:
+            ok("PUT", "/cart/addresses", token, look_alike(n))
+    assert len(ok("POST", "/merges", bo, {"guest_token": twin})["cart"]["addresses"]) == ADDRESSES
 
     # One cart may make 2,000 changes at once, and gets a few more each minute.
     eager = new_guest()
