@@ -35,6 +35,8 @@ pub fn Lines.new() -> Lines { Lines {} }
 
 pub fn Lines.quantity(self, key: LineKey) -> Units { @by_key.get(key)?.quantity else 0 }
 
+pub fn Lines.last_added(self, key: LineKey) -> Tick? { @by_key.get(key)?.added }
+
 // Returns the items by product, seller and personalization, each followed by its add-ons.
 pub fn Lines.keys_in_order(self) -> List<LineKey> {
   @by_key.keys()
@@ -63,6 +65,10 @@ pub fn Lines.insert(edit self, key: LineKey, line: Line) {
   require not @by_key.has(key)
   require if key.parent is some(item) { line.quantity <= @quantity(LineKey { item }) }
 
+  claim every other: LineKey {
+    @by_key.get(other) == if other == key { some(line) } else { (old @by_key).get(other) }
+  }
+
   claim every product: Text {
     @total(product)
       == (old self).total(product)
@@ -80,6 +86,35 @@ pub fn Lines.set_quantity(edit self, key: LineKey, quantity: Quantity, limit: Un
   claim if succeeds { @quantity(key) == quantity } else { identical(self, old self) }
   claim if succeeds and quantity > (old self).quantity(key) and limit is some(most) {
     @total(key.item.product) <= most
+  }
+
+  // It's refused only for going past the line's item, or for raising the product past its limit.
+  claim fails
+    == ((key.parent is some(item) and quantity > (old self).quantity(LineKey { item }))
+      or (quantity > (old self).quantity(key)
+        and limit is some(most)
+        and (old self).total(key.item.product) - (old self).quantity(key) + quantity > most))
+
+  // Raising a quantity counts as adding that line, and nothing else does.
+  claim every other: LineKey {
+    @last_added(other)
+      == if @quantity(other) > (old self).quantity(other) {
+        some(now)
+      } else {
+        (old self).last_added(other)
+      }
+  }
+
+  // Its add-ons are lowered only as far as they have to be, and the other lines are left alone.
+  claim every other: LineKey {
+    if succeeds and other != key {
+      @quantity(other)
+        == if other.is_add_on_to(key) {
+          min((old self).quantity(other), quantity)
+        } else {
+          (old self).quantity(other)
+        }
+    }
   }
 
   before = @quantity(key)
@@ -105,6 +140,17 @@ pub fn Lines.set_quantity(edit self, key: LineKey, quantity: Quantity, limit: Un
 pub fn Lines.remove(edit self, key: LineKey) -> List<LineKey> {
   claim not @by_key.has(key)
 
+  // It reports just the lines that it took.
+  claim every other: LineKey {
+    result.has(other) == ((old @by_key).has(other) and not @by_key.has(other))
+  }
+
+  // The rest keep their quantities and their times of adding.
+  claim every other: LineKey {
+    @by_key.get(other)
+      == if other == key or other.is_add_on_to(key) { none } else { (old @by_key).get(other) }
+  }
+
   removed = @by_key.keys().filter(other => other.goes_with(key))
   @by_key.retain((other, _) => not other.goes_with(key))
   prove every other, line in @by_key { (old @by_key).get(other) == line }
@@ -114,4 +160,8 @@ pub fn Lines.remove(edit self, key: LineKey) -> List<LineKey> {
 // Whether this is `line` itself, or one of its add-ons.
 fn LineKey.goes_with(self, line: LineKey) -> Bool {
   self == line or (line.parent is none and @parent == line.item)
+}
+
+spec fn LineKey.is_add_on_to(self, line: LineKey) -> Bool {
+  @parent is some(item) and line == LineKey { item }
 }
