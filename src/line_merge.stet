@@ -32,12 +32,20 @@ pub fn merge(from: Sources) -> Merged {
     if from.was_removed_last(key) { not result.lines.by_key.has(key) }
   }
 
+  // A line keeps its latest time of adding, which a later merge compares with removals.
+  claim every key, line in result.lines.by_key { from.last_added(key) == line.added }
+
+  // If a limit cuts a line, none of that product went to a line that's behind it.
+  claim result.serves_in_turn(from)
+
   // Every line of either cart has a reason, and it's a true one.
   claim every key: LineKey {
     if from.larger(key) > 0 {
       result.reasons.get(key) is some(reason) and from.explains(reason, result.lines, key)
     }
   }
+
+  claim every key, _ in result.reasons { from.larger(key) > 0 }
 
   var merged = Merged { lines: Lines(), reasons: Map() }
 
@@ -47,8 +55,9 @@ pub fn merge(from: Sources) -> Merged {
     if from.larger(key) > 0 { keys.has(key) }
   }
 
-  for key in keys {
+  for at, key in keys {
     invariant merged.is_right_so_far(from)
+    invariant every done, _ in merged.reasons { done.parent is none and keys[..at].has(done) }
 
     if key.parent is none { merged.settle(from, key) }
   }
@@ -60,6 +69,7 @@ pub fn merge(from: Sources) -> Merged {
     }
 
     invariant every done in keys[..at] { merged.reasons.has(done) }
+    invariant every done, _ in merged.reasons { done.parent is none or keys[..at].has(done) }
 
     if key.parent is not none { merged.settle(from, key) }
   }
@@ -71,6 +81,7 @@ fn Merged.settle(edit self, from: Sources, key: LineKey) {
   require not @reasons.has(key)
   require if key.parent is some(item) { @reasons.has(LineKey { item }) }
   proved require @is_right_so_far(from)
+  proved require every done, _ in @reasons { not from.is_ahead(key, done) }
 
   claim @is_right_so_far(from)
   claim every other: LineKey {
@@ -131,6 +142,27 @@ spec fn Sources.larger(self, key: LineKey) -> Int {
   max(@saved.quantity(key), @guest.quantity(key))
 }
 
+spec fn Sources.last_added(self, key: LineKey) -> Tick? {
+  in_saved = @saved.last_added(key) else return @guest.last_added(key)
+  if @guest.last_added(key) is some(in_guest) and in_guest > in_saved { in_guest } else { in_saved }
+}
+
+// Items come before add-ons, and among either, those that were added later come first.
+spec fn Sources.is_ahead(self, key: LineKey, other: LineKey) -> Bool {
+  if (key.parent is none) != (other.parent is none) { return key.parent is none }
+  @last_added(key) is some(later) and @last_added(other) is some(earlier) and earlier < later
+}
+
+spec fn Merged.serves_in_turn(self, from: Sources) -> Bool {
+  every key, reason in @reasons {
+    every other, _ in @lines.by_key {
+      if reason is :limited and other.item.product == key.item.product {
+        not from.is_ahead(key, other)
+      }
+    }
+  }
+}
+
 spec fn Sources.was_removed_last(self, key: LineKey) -> Bool {
   @removed.get(key) is some(removal)
     and (if @saved.by_key.get(key) is some(line) { line.added < removal })
@@ -161,7 +193,11 @@ spec fn Sources.explains(self, reason: Reason, merged: Lines, key: LineKey) -> B
 
 spec fn Merged.is_right_so_far(self, from: Sources) -> Bool {
   (every key, _ in @lines.by_key { @reasons.has(key) and not from.was_removed_last(key) })
-    and (every key, reason in @reasons { from.explains(reason, @lines, key) })
+    and (every key, line in @lines.by_key { from.last_added(key) == line.added })
+    and (every key, reason in @reasons {
+      from.larger(key) > 0 and from.explains(reason, @lines, key)
+    })
+    and @serves_in_turn(from)
     and (every key, _ in @reasons {
       if key.parent is some(item) { @reasons.has(LineKey { item }) }
     })
