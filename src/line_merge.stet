@@ -1,4 +1,6 @@
 // Merges two carts' lines, and says why each ended up as it did.
+part proofs/merging_again
+
 import ./lines { Line, LineKey, Lines }
 import ./products { Units }
 import ./ticks { History, Tick }
@@ -77,6 +79,19 @@ pub fn merge(from: Sources) -> Merged {
   merged
 }
 
+// Merging the guest's lines into the result changes no quantity and no time of adding.
+pub proof fn merging_again_changes_nothing(from: Sources) {
+  require from.has_no_ties()
+
+  claim if merge(from) returns once and merge(Sources { ..from, saved: once.lines }) returns twice {
+    twice.lines == once.lines
+  }
+
+  if merge(from) returns once and merge(Sources { ..from, saved: once.lines }) returns twice {
+    both_are_the_same(from, once, twice)
+  }
+}
+
 fn Merged.settle(edit self, from: Sources, key: LineKey) {
   require not @reasons.has(key)
   require if key.parent is some(item) { @reasons.has(LineKey { item }) }
@@ -151,6 +166,15 @@ spec fn Sources.last_added(self, key: LineKey) -> Tick? {
 spec fn Sources.is_ahead(self, key: LineKey, other: LineKey) -> Bool {
   if (key.parent is none) != (other.parent is none) { return key.parent is none }
   @last_added(key) is some(later) and @last_added(other) is some(earlier) and earlier < later
+}
+
+// Each edit has a tick of its own, and raises only one line.
+spec fn Sources.has_no_ties(self) -> Bool {
+  every key: LineKey {
+    every other: LineKey {
+      if @last_added(key) is some(at) and @last_added(other) == at { other == key }
+    }
+  }
 }
 
 spec fn Merged.serves_in_turn(self, from: Sources) -> Bool {
