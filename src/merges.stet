@@ -5,7 +5,7 @@ import json
 import sha256
 import sql { Row }
 import server/auth { Owner }
-import server/db { Tx }
+import server/db { Db, Tx }
 import server/row
 import ./access
 import ./address_merge
@@ -26,18 +26,56 @@ pub data Outcome { merge: Merge, cart: Cart, is_repeat: Bool }
 
 // The account's cart is always locked before the guest's, so two merges can't deadlock.
 pub fn merge(edit tx: Tx, account: Owner, guest_token: Str) -> Outcome {
-  token_hash = sha256.sha256(guest_token)
-  history = access.merges(account)
+  // It looks for an earlier merge of this guest cart, once it has the account's lock.
+  claim before find_earlier(_, owner, hash) {
+    owner.id == account.id
+      and hash == sha256.sha256(guest_token)
+      and carts.lock(_, account) returned _
+  }
 
+  // Unless it finds none, all that it writes is the lock.
+  claim never uses Db.write except [carts.lock, take_in, record]
+  claim before take_in(_, owner, _, hash) { last find_earlier(_, owner, hash) returned none }
+  claim before record(_, owner, hash, _) { last find_earlier(_, owner, hash) returned none }
+
+  // A repeat replies with the merge that was found, and the cart as it was loaded.
+  claim every find_earlier(_, _, _) returned found {
+    if found is some(first) {
+      succeeds and result.is_repeat and identical(result.merge, first)
+    }
+  }
+
+  claim if succeeds and result.is_repeat {
+    any carts.load(_, owner) returned loaded {
+      owner.id == account.id and identical(result.cart, loaded)
+    }
+  }
+
+  // Any other merge is recorded under the account and hash that a repeat will look for.
+  claim if succeeds {
+    after take_in(_, _, _, _) returned _ { record returned _ }
+  }
+
+  token_hash = sha256.sha256(guest_token)
   carts.lock(edit tx, account)
   saved = carts.load(edit tx, account)
-  earlier = tx.one<Merge>(
-    "select id, merged_at, explanation from {history} where guest_token_hash = {token_hash}"
-  )
-  if earlier is some(first) {
+  if find_earlier(edit tx, account, token_hash) is some(first) {
     return Outcome { merge: first, cart: saved, is_repeat: true }
   }
 
+  (cart, explained) = take_in(edit tx, account, saved, token_hash)
+  Outcome { merge: record(edit tx, account, token_hash, explained), cart, is_repeat: false }
+}
+
+fn find_earlier(edit tx: Tx, account: Owner, token_hash: [u8; 32]) -> Merge? {
+  tx.one<Merge>("""
+    select id, merged_at, explanation from {access.merges(account)}
+    where guest_token_hash = {token_hash}
+    """)
+}
+
+// Moves the guest's cart into the account's.
+fn take_in(edit tx: Tx, account: Owner, saved: Cart, token_hash: [u8; 32]) -> (Cart, Explanation) {
   guest = access.lock_guest(edit tx, token_hash)
     else fail error.new(404, "There's no such guest cart.", code: "unknown_guest")
   guest_cart = carts.load(edit tx, guest)
@@ -46,13 +84,15 @@ pub fn merge(edit tx: Tx, account: Owner, guest_token: Str) -> Outcome {
 
   carts.save(edit tx, account, saved, cart)
   tx.must_change("delete from {access.cart(guest)}")
-  recorded = row.required(tx.execute_one<Merge>("""
-    insert into {history} (guest_token_hash, merged_at, explanation)
+  (cart, explained)
+}
+
+fn record(edit tx: Tx, account: Owner, token_hash: [u8; 32], explained: Explanation) -> Merge {
+  row.required(tx.execute_one<Merge>("""
+    insert into {access.merges(account)} (guest_token_hash, merged_at, explanation)
     values ({token_hash}, now(), {json.AsText(explained)})
     returning id, merged_at, explanation
     """))
-
-  Outcome { merge: recorded, cart, is_repeat: false }
 }
 
 // ## Looking up what the rules need, and applying them
