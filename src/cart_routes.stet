@@ -11,7 +11,7 @@ import ./addresses { Address, Entered }
 import ./cart_view { CartView }
 import ./carts { Cart }
 import ./coupons { Coupon }
-import ./lines { Item, LineKey, Quantity, Refusal }
+import ./lines { Item, LineKey, Lines, Quantity, Refusal }
 import ./products { Code, Product }
 import ./removals
 
@@ -93,6 +93,14 @@ fn line_error(refusal: Refusal) -> error.Error {
 }
 
 fn remove_line(shopper: Editor, edit tx: Tx, id: Str) -> CartView {
+  // Every line that's taken is remembered as this shopper's removal.
+  claim if succeeds { removals.record returned _ }
+  claim before removals.record(_, owner, subjects, _) {
+    owner.id == shopper.owner().id
+      and last Lines.remove returned taken
+      and subjects == taken.map(carts.line_id)
+  }
+
   saved = carts.update(edit tx, shopper.owner(), (same, cart, now) => {
     gone = cart.lines.remove(error.found(find_line(cart, id)))
     removals.record(edit same, shopper.owner(), gone.map(carts.line_id), now)

@@ -12,10 +12,14 @@ import server/session_sql
 import ./access { Role }
 import ./account_routes
 import ./cart_routes
+import ./carts
 import ./catalog_routes
 import ./cleanup
 import ./database
 import ./merge_routes
+
+// Whichever route saves a cart has locked it in the same transaction.
+claim before carts.save(_, owner, _, _) inside db.change { carts.lock(_, owner) returned _ }
 
 fn add_routes(edit router: http.Router<Text>) {
   // A write sets something to a value, so it's safe to send again without a key.

@@ -76,6 +76,11 @@ fn find_earlier(edit tx: Tx, account: Owner, token_hash: [u8; 32]) -> Merge? {
 
 // Moves the guest's cart into the account's.
 fn take_in(edit tx: Tx, account: Owner, saved: Cart, token_hash: [u8; 32]) -> (Cart, Explanation) {
+  // The guest's removals count in this merge.
+  claim before combine(_, _, _, _) {
+    last access.lock_guest returned some(locked) and removals.inherit(_, account, locked) returned _
+  }
+
   guest = access.lock_guest(edit tx, token_hash)
     else fail error.new(404, "There's no such guest cart.", code: "unknown_guest")
   guest_cart = carts.load(edit tx, guest)
