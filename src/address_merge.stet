@@ -13,16 +13,17 @@ pub data Sources {
 // Gives each of the guest's addresses the key of its duplicate in the saved cart, and finds when
 // each address was last removed. Neither cart has duplicates of its own.
 pub fn pair_up(saved: [Entered], guest: [Entered], removals: [(Outline, Tick)]) -> Sources {
-  guests = guest.map(entered => (entered.address.outline(), copy entered))
+  guests = guest.map(entered => (copy entered.outline, copy entered))
   var from = Sources {
-    saved: addresses.without_duplicates(
-      saved.map(entered => respell_if_ambiguous(entered, guests))
+    saved: Map.of(
+      addresses.without_duplicates(saved.map(entered => respell_if_ambiguous(entered, guests))),
+      entered => (entered.address.key(), copy entered),
     ),
     guest: Map(),
     removed: Map(),
   }
 
-  saved_outlines = from.saved.map((key, entered) => (entered.address.outline(), copy key))
+  saved_outlines = from.saved.map((key, entered) => (copy entered.outline, copy key))
   var spellings = Map<AddressKey, List<Outline>>()
   for (outline, key) in saved_outlines { spellings[key] = [outline] }
   for (outline, entered) in guests {
@@ -43,9 +44,9 @@ pub fn pair_up(saved: [Entered], guest: [Entered], removals: [(Outline, Tick)]) 
 
 // A saved "S.P.A.R.K." mustn't swallow both "S. Park" and "Spark", so it's taken for the later one.
 fn respell_if_ambiguous(saved: Entered, guests: [(Outline, Entered)]) -> Entered {
-  outline = saved.address.outline()
+  outline = saved.outline
   [_, .., (_, last)] = guests.filter(((other, _)) => other.matches(outline)) else return saved
-  Entered { address: last.address, added: saved.added }
+  Entered(last.address, saved.added)
 }
 
 pub type Reason = kept | added | combined | stays_removed
@@ -70,7 +71,7 @@ pub fn merge(from: Sources) -> Merged {
     history = from.history(key)
     merged.reasons[key] = reason_for(history)
     if not history.stays_removed() {
-      merged.addresses[key] = Entered { address: from.spelling(key), added: history.last_added() }
+      merged.addresses[key] = Entered(from.spelling(key), history.last_added())
     }
   }
 

@@ -23,22 +23,28 @@ pub data Address is Json, Row {
 }
 
 // An address in a cart, and when it was last entered.
-pub data Entered is Row { address: Address, added: Tick }
+pub type Entered { pub added: Tick, pub readonly address: Address, pub readonly outline: Outline }
+  claim @outline == @address.outline()
+
+pub fn Entered.new(address: Address, added: Tick) -> Entered {
+  Entered { added, address, outline: address.outline() }
+}
+
+pub fn Entered.matches(self, other: Entered) -> Bool { @outline.matches(other.outline) }
 
 // Replays the entries, oldest first, so that each replaces its duplicate.
-pub fn without_duplicates(entries: [Entered]) -> Map<AddressKey, Entered> {
-  var kept = List<(Outline, Entered)>()
+pub fn without_duplicates(entries: [Entered]) -> List<Entered> {
+  var kept = List<Entered>()
   for entered in entries.sorted_by(entry => entry.added) {
-    outline = entered.address.outline()
-    duplicates = kept.filter(((other, _)) => other.matches(outline))
+    duplicates = kept.filter(other => other.matches(entered))
 
     // "S.P.A.R.K." mustn't replace both "S. Park" and "Spark", so it enters the later one again.
-    (spelled, source) = if duplicates is [_, .., last] { last } else { (outline, entered) }
-    kept.retain(((other, _)) => not other.matches(spelled))
-    kept.push((spelled, Entered { address: source.address, added: entered.added }))
+    spelled = if duplicates is [_, .., last] { last } else { entered }
+    kept.retain(other => not other.matches(spelled))
+    kept.push(Entered { ..spelled, added: entered.added })
   }
 
-  Map.of(kept, ((_, entered)) => (entered.address.key(), copy entered))
+  kept
 }
 
 // Names an address within a cart. Addresses with equal keys are duplicates, but so are some others,

@@ -158,8 +158,7 @@ fn remove_coupon(shopper: Editor, edit tx: Tx, code: Code) -> CartView {
 // If the cart has a duplicate, this spelling replaces it.
 fn add_address(shopper: Editor, edit tx: Tx, address: Address) -> CartView {
   saved = carts.update(edit tx, shopper.owner(), (_, cart, now) => {
-    entered = Entered { address, added: now }
-    cart.addresses = addresses.without_duplicates(cart.addresses.values() + [entered])
+    cart.addresses = addresses.without_duplicates(cart.addresses + [Entered(address, now)])
   })
 
   cart_view.show(edit tx, saved)
@@ -167,21 +166,15 @@ fn add_address(shopper: Editor, edit tx: Tx, address: Address) -> CartView {
 
 fn remove_address(shopper: Editor, edit tx: Tx, id: Text) -> CartView {
   saved = carts.update(edit tx, shopper.owner(), (same, cart, now) => {
-    address = error.found(find_address(cart, id))
-    cart.addresses.swap_remove(address.key())
-    removals.record_address(edit same, shopper.owner(), address, now)
+    at = error.found(cart.addresses.find_where(entered => has_id(entered.address, id)))
+    gone = cart.addresses.remove(at)
+    removals.record_address(edit same, shopper.owner(), gone, now)
   })
 
   cart_view.show(edit tx, saved)
 }
 
 // Older replies and explanations gave an address the id of its spelling.
-fn find_address(cart: Cart, id: Str) -> Address? {
-  for key, entered in cart.addresses {
-    if carts.address_id(key) == id or carts.spelling_id(entered.address) == id {
-      return entered.address
-    }
-  }
-
-  none
+fn has_id(address: Address, id: Str) -> Bool {
+  carts.address_id(address.key()) == id or carts.spelling_id(address) == id
 }

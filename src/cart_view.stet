@@ -58,8 +58,8 @@ pub fn show(edit tx: Tx, cart: Cart) -> CartView {
       code: coupon.code,
       is_applied: applied.has(coupon) and subtotal_cents >= coupon.min_spend_cents,
     }),
-    addresses: cart.addresses.entry_list().sorted_by(entry => entry.value.added).map(entry => {
-      AddressView { id: carts.address_id(entry.key), address: entry.value.address }
+    addresses: cart.addresses.sorted_by(entry => entry.added).map(entry => {
+      AddressView { id: carts.address_id(entry.address.key()), address: entry.address }
     }),
     subtotal_cents,
     discount_cents,

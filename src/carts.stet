@@ -17,7 +17,7 @@ import ./ticks { Tick }
 pub data Cart {
   lines: Lines,
   coupons: Map<Text, Tick>,  // When each code was last entered.
-  addresses: Map<AddressKey, Entered>,
+  addresses: List<Entered>,
 }
 
 // The same line has the same id in every cart, so an id still works after a merge.
@@ -165,16 +165,23 @@ fn save_coupons(edit tx: Tx, owner: Owner, held: Map<Text, Tick>) {
 
 // ## Addresses
 
-fn load_addresses(edit tx: Tx, owner: Owner) -> Map<AddressKey, Entered> {
-  rows = tx.all<Entered>("""
+data AddressRow is Row { address: Address, added: Tick }
+
+fn load_addresses(edit tx: Tx, owner: Owner) -> List<Entered> {
+  rows = tx.all<AddressRow>("""
     select recipient, line1, line2, city, region, postal_code, country, added
     from {access.cart_addresses(owner)} order by added
     """)
-  addresses.without_duplicates(rows)  // An older cart may hold both spellings of some initials.
+
+  // An older cart may hold several spellings of some initials.
+  addresses.without_duplicates(rows.map(stored => Entered(stored.address, stored.added)))
 }
 
-fn save_addresses(edit tx: Tx, owner: Owner, held: Map<AddressKey, Entered>) {
+fn save_addresses(edit tx: Tx, owner: Owner, held: [Entered]) {
   rows = access.cart_addresses(owner)
   tx.execute("delete from {rows}")
-  _ = tx.insert_all(rows, held.values())
+  _ = tx.insert_all(rows, held.map(entry => AddressRow {
+    address: entry.address,
+    added: entry.added,
+  }))
 }

@@ -9,7 +9,7 @@ import server/db { Db, Tx }
 import server/row
 import ./access
 import ./address_merge
-import ./addresses { AddressKey, Entered }
+import ./addresses { Entered }
 import ./carts { Cart }
 import ./catalog { Catalog }
 import ./coupon_merge { Candidate }
@@ -145,12 +145,10 @@ fn Both.merge_coupons(self, edit tx: Tx, subtotal: Subtotal) -> (Map<Text, Tick>
   (held, explanation.of_coupons(candidates, merged))
 }
 
-fn Both.merge_addresses(self, edit tx: Tx) -> (Map<AddressKey, Entered>, List<Change>) {
-  held =
-    (@saved.addresses.values() + @guest.addresses.values()).map(entered => copy entered.address)
-  removed = removals.find_addresses(edit tx, @account, held)
-  from = address_merge.pair_up(@saved.addresses.values(), @guest.addresses.values(), removed)
+fn Both.merge_addresses(self, edit tx: Tx) -> (List<Entered>, List<Change>) {
+  removed = removals.find_addresses(edit tx, @account, @saved.addresses + @guest.addresses)
+  from = address_merge.pair_up(@saved.addresses, @guest.addresses, removed)
 
   merged = address_merge.merge(from)
-  (copy merged.addresses, explanation.of_addresses(from, merged))
+  (merged.addresses.values(), explanation.of_addresses(from, merged))
 }

@@ -5,7 +5,7 @@ import sql { Row }
 import server/auth { Owner }
 import server/db { Tx }
 import ./access
-import ./addresses { Address }
+import ./addresses { Entered }
 import ./carts
 import ./outlines { Outline }
 import ./ticks { Tick }
@@ -22,10 +22,10 @@ pub fn record(edit tx: Tx, owner: Owner, subjects: [Text], now: Tick) {
 }
 
 // An address has many spellings, so its removal also has the outline that they're matched by.
-pub fn record_address(edit tx: Tx, owner: Owner, address: Address, now: Tick) {
+pub fn record_address(edit tx: Tx, owner: Owner, gone: Entered, now: Tick) {
   tx.execute("""
     insert into {access.removals(owner)} (subject, removed, outline)
-    values ({carts.spelling_id(address)}, {now}, {json.AsText(address.outline())})
+    values ({carts.spelling_id(gone.address)}, {now}, {json.AsText(gone.outline)})
     on conflict (owner, subject) do update set removed = excluded.removed, outline = excluded.outline
     """)
 }
@@ -59,8 +59,8 @@ data AddressRemoval is Row { subject: Text, removed: Tick, outline: json.AsText<
 
 // Returns the removals that might match one of `held`. An older removal has no outline, so it's
 // only found by the spelling that was removed.
-pub fn find_addresses(edit tx: Tx, owner: Owner, held: [Address]) -> List<(Outline, Tick)> {
-  by_subject = Map.of(held, address => (carts.spelling_id(address), address.outline()))
+pub fn find_addresses(edit tx: Tx, owner: Owner, held: [Entered]) -> List<(Outline, Tick)> {
+  by_subject = Map.of(held, entry => (carts.spelling_id(entry.address), copy entry.outline))
   characters = by_subject.map((_, outline) => copy outline.characters)
   found = tx.all<AddressRemoval>("""
     select subject, removed, outline from {access.removals(owner)}
