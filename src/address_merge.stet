@@ -2,6 +2,7 @@
 import ./addresses { AddressKey, Entered }
 import ./outlines { Outline }
 import ./ticks { History, Tick }
+import ./duplicates
 
 // Duplicates have the same key here, however they're spelled.
 pub data Sources {
@@ -16,7 +17,7 @@ pub fn pair_up(saved: [Entered], guest: [Entered], removals: [(Outline, Tick)]) 
   guests = guest.map(entered => (copy entered.outline, copy entered))
   var from = Sources {
     saved: Map.of(
-      addresses.without_duplicates(saved.map(entered => respell_if_ambiguous(entered, guests))),
+      duplicates.fold(saved.map(entered => respell_if_ambiguous(entered, guests))),
       entered => (entered.address.key(), copy entered),
     ),
     guest: Map(),

@@ -24,7 +24,8 @@ pub data Address is Json, Row {
 
 // An address in a cart, and when it was last entered.
 pub type Entered { pub added: Tick, pub readonly address: Address, pub readonly outline: Outline }
-  claim @outline == @address.outline()
+  claim identical(@outline, @address.outline())
+  claim @outline.matches(@outline)
 
 pub fn Entered.new(address: Address, added: Tick) -> Entered {
   Entered { added, address, outline: address.outline() }
@@ -32,19 +33,23 @@ pub fn Entered.new(address: Address, added: Tick) -> Entered {
 
 pub fn Entered.matches(self, other: Entered) -> Bool { @outline.matches(other.outline) }
 
-// Replays the entries, oldest first, so that each replaces its duplicate.
-pub fn without_duplicates(entries: [Entered]) -> List<Entered> {
-  var kept = List<Entered>()
-  for entered in entries.sorted_by(entry => entry.added) {
-    duplicates = kept.filter(other => other.matches(entered))
+pub spec fn Entered.is_in(self, entries: [Entered]) -> Bool {
+  any entry in entries { identical(entry, self) }
+}
 
-    // "S.P.A.R.K." mustn't replace both "S. Park" and "Spark", so it enters the later one again.
-    spelled = if duplicates is [_, .., last] { last } else { entered }
-    kept.retain(other => not other.matches(spelled))
-    kept.push(Entered { ..spelled, added: entered.added })
-  }
+pub spec fn Entered.is_spelled_as(self, other: Entered) -> Bool {
+  @address == other.address and identical(@outline, other.outline)
+}
 
-  kept
+// A cart that has this doesn't need `other` as well.
+pub spec fn Entered.stands_for(self, other: Entered) -> Bool {
+  @matches(other) and @added >= other.added
+}
+
+// One of `entries` has this spelling, and one that matches it has this time.
+pub spec fn Entered.comes_from(self, entries: [Entered]) -> Bool {
+  (any entry in entries { @is_spelled_as(entry) })
+    and (any entry in entries { @matches(entry) and entry.added == @added })
 }
 
 // Names an address within a cart. Addresses with equal keys are duplicates, but so are some others,

@@ -14,6 +14,7 @@ import ./coupons { Coupon }
 import ./lines { Item, LineKey, Lines, Quantity, Refusal }
 import ./products { Code, Product }
 import ./removals
+import ./duplicates
 
 pub fn add_routes(edit router: http.Router<Text>) {
   router.change("POST /guests", add_guest)
@@ -158,7 +159,7 @@ fn remove_coupon(shopper: Editor, edit tx: Tx, code: Code) -> CartView {
 // If the cart has a duplicate, this spelling replaces it.
 fn add_address(shopper: Editor, edit tx: Tx, address: Address) -> CartView {
   saved = carts.update(edit tx, shopper.owner(), (_, cart, now) => {
-    cart.addresses = addresses.without_duplicates(cart.addresses + [Entered(address, now)])
+    cart.addresses = duplicates.fold(cart.addresses + [Entered(address, now)])
   })
 
   cart_view.show(edit tx, saved)

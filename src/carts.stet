@@ -13,6 +13,7 @@ import ./addresses { Address, AddressKey, Entered }
 import ./lines { Item, Line, LineKey, Lines, Quantity }
 import ./products { Code }
 import ./ticks { Tick }
+import ./duplicates
 
 pub data Cart {
   lines: Lines,
@@ -174,7 +175,7 @@ fn load_addresses(edit tx: Tx, owner: Owner) -> List<Entered> {
     """)
 
   // An older cart may hold several spellings of some initials.
-  addresses.without_duplicates(rows.map(stored => Entered(stored.address, stored.added)))
+  duplicates.fold(rows.map(stored => Entered(stored.address, stored.added)))
 }
 
 fn save_addresses(edit tx: Tx, owner: Owner, held: [Entered]) {

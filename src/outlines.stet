@@ -14,6 +14,8 @@ pub Outline is Json { is_saved = true }
 
 // `text` has a period between two initials, and a space at any other break, as in "p.o box 5".
 pub fn Outline.new(text: Str) -> Outline {
+  claim result.matches(result)
+
   var characters = List<u8>(), word_breaks = BitSet(), all_breaks = BitSet()
   for byte in text.bytes {
     if byte == ' ' { word_breaks.add(characters.size) }

@@ -1,6 +1,7 @@
-// Draws pairs of addresses that are known to be the same, or to differ, from how they're made.
+// Makes addresses that are known to be the same, or to differ, from how they're made.
 import random { Rng }
-import ./addresses { Address }
+import ./addresses { Address, Entered }
+import ./ticks { Tick }
 
 const letters: List<Text> = ["A", "S", "T", "o", "É", "İ", "Ж"]
 const words: List<Text> = ["Park", "Oak", "La", "St", "Street", "1", "23rd", "十"]
@@ -67,4 +68,32 @@ pub fn different_pair(seed: u64) -> (Address, Address) {
   first[part] += neighbors.join(pick(edit rng, [" ", ".", ". "]))
   second[part] += neighbors.join("")
   (address(first), address(second))
+}
+
+// ## Many spellings at once
+// Each of two parts is "S. Park", "Spark", or "S.P.A.R.K.", which could be either. That's enough
+// for chains and rings of addresses in which only neighbors match.
+
+pub table Way | written: Str {
+  apart       | "S. Park"
+  joined      | "Spark"
+  either      | "S.P.A.R.K."
+}
+
+pub data Spelling { recipient: Way, street: Way }
+
+pub fn all() -> List<Spelling> {
+  Way.all.flat_map(recipient => Way.all.map(street => Spelling { recipient, street }))
+}
+
+pub fn Spelling.entered(self, at: Int) -> Entered {
+  Entered(address([@recipient.written, @street.written, "", "Salem", ""]), Tick(at))
+}
+
+pub fn Spelling.is_plain(self) -> Bool { @recipient != :either and @street != :either }
+
+pub fn Spelling.fits(self, other: Spelling) -> Bool {
+  [(@recipient, other.recipient), (@street, other.street)].all(
+    ((a, b)) => a == b or a == :either or b == :either
+  )
 }
