@@ -1,99 +1,178 @@
 // Merges two carts' addresses, and says what became of each.
-import ./addresses { AddressKey, Entered }
+import ./addresses { Entered }
+import ./duplicates { Group, Groups }
 import ./outlines { Outline }
-import ./ticks { History, Tick }
-import ./duplicates
+import ./ticks { Tick }
 
-// Duplicates have the same key here, however they're spelled.
-pub data Sources {
-  saved: Map<AddressKey, Entered>,
-  guest: Map<AddressKey, Entered>,
-  removed: Map<AddressKey, Tick>,
-}
-
-// Gives each of the guest's addresses the key of its duplicate in the saved cart, and finds when
-// each address was last removed. Neither cart has duplicates of its own.
-pub fn pair_up(saved: [Entered], guest: [Entered], removals: [(Outline, Tick)]) -> Sources {
-  guests = guest.map(entered => (copy entered.outline, copy entered))
-  var from = Sources {
-    saved: Map.of(
-      duplicates.fold(saved.map(entered => respell_if_ambiguous(entered, guests))),
-      entered => (entered.address.key(), copy entered),
-    ),
-    guest: Map(),
-    removed: Map(),
-  }
-
-  saved_outlines = from.saved.map((key, entered) => (copy entered.outline, copy key))
-  var spellings = Map<AddressKey, List<Outline>>()
-  for (outline, key) in saved_outlines { spellings[key] = [outline] }
-  for (outline, entered) in guests {
-    duplicate = saved_outlines.last_where(((other, _)) => other.matches(outline))
-    key = if duplicate is some((_, saved_key)) { copy saved_key } else { entered.address.key() }
-    from.guest[key] = entered
-    spellings.get_or_insert(key, []).push(outline)
-  }
-
-  // A removal has to match both carts' spellings, or one of "Spark" could reach "S. Park".
-  for key, both in spellings {
-    matching = removals.filter(((removed, _)) => both.all(outline => outline.matches(removed)))
-    if matching.map(((_, at)) => at).max() is some(last) { from.removed[key] = last }
-  }
-
-  from
-}
-
-// A saved "S.P.A.R.K." mustn't swallow both "S. Park" and "Spark", so it's taken for the later one.
-fn respell_if_ambiguous(saved: Entered, guests: [(Outline, Entered)]) -> Entered {
-  outline = saved.outline
-  [_, .., (_, last)] = guests.filter(((other, _)) => other.matches(outline)) else return saved
-  Entered(last.address, saved.added)
-}
+pub data Sources { saved: List<Entered>, guest: List<Entered>, removed: List<(Outline, Tick)> }
 
 pub type Reason = kept | added | combined | stays_removed
 
-pub data Merged { addresses: Map<AddressKey, Entered>, reasons: Map<AddressKey, Reason> }
+// What became of `members`, which are the carts' entries for the address that's `shown`.
+pub data Outcome { reason: Reason, shown: Entered, members: List<Entered> }
+
+pub data Merged { addresses: List<Entered>, outcomes: List<Outcome> }
 
 pub fn merge(from: Sources) -> Merged {
-  // An address of either cart is kept, unless it was removed.
-  claim every key: AddressKey {
-    result.addresses.has(key)
-      == ((from.saved.has(key) or from.guest.has(key)) and not from.history(key).was_removed_last())
+  // An address of either cart is kept, with its time of entering, unless it was removed.
+  claim every entry in from.entries() {
+    from.was_removed_last(entry) or any kept in result.addresses { kept.stands_for(entry) }
   }
 
-  var merged = Merged { addresses: Map(), reasons: Map() }
-  keys = from.saved.keys() + from.guest.keys().filter(key => not from.saved.has(key))
-  for at, key in keys {
-    invariant every done: AddressKey {
-      merged.addresses.has(done)
-        == (keys[..at].has(done) and not from.history(done).was_removed_last())
+  // Each one that's kept was entered in one of the carts, and no removal since then matches it.
+  claim every kept in result.addresses {
+    kept.comes_from(from.entries()) and not from.was_removed_last(kept)
+  }
+
+  claim duplicates.has_none(result.addresses)
+
+  // Every address of either cart has a reason, and it's a true one.
+  claim every entry in from.entries() {
+    any outcome in result.outcomes { entry.is_in(outcome.members) }
+  }
+
+  claim every outcome in result.outcomes { from.explains(outcome, result.addresses) }
+
+  // The saved cart's come first, so that its spellings are shown.
+  paired = Groups(from.saved + from.guest)
+  left = from.survivors(paired)
+  prove every entry: Entered { paired.has(entry) == entry.is_in(from.entries()) }
+  prove every entry in from.entries() { paired.has(entry) }
+  prove every entry in from.entries() { from.was_removed_last(entry) or left.has(entry) }
+  proof duplicates.nothing_is_made_up(left, from.entries())
+  proof duplicates.nothing_is_made_up(paired, from.entries())
+  Merged { addresses: left.shown(), outcomes: from.outcomes(paired, left) }
+}
+
+fn Sources.survivors(self, paired: Groups) -> Groups {
+  claim every group in result.all { not @was_removed_last(group.shown) }
+  claim every entry: Entered {
+    if result.has(entry) { paired.has(entry) }
+  }
+
+  claim @spares_all_it_should(paired, result)
+
+  var kept = paired.filter(shown => not @stays_removed(shown))
+
+  // A removal of "Spark" takes "S.P.A.R.K.", but not the "S. Park" that was paired with it.
+  spared = paired
+    .filter(shown => @stays_removed(shown))
+    .members()
+    .filter(member => not @stays_removed(member))
+  prove every entry in spared { paired.has(entry) }
+  prove every group in paired.all {
+    every member in group.members {
+      if @was_removed_last(group.shown) { @was_removed_last(member) or member.is_in(spared) }
+    }
+  }
+
+  for at, entry in spared {
+    invariant every group in kept.all { not @was_removed_last(group.shown) }
+    invariant every held: Entered {
+      if kept.has(held) { paired.has(held) }
     }
 
-    history = from.history(key)
-    merged.reasons[key] = reason_for(history)
-    if not history.stays_removed() {
-      merged.addresses[key] = Entered(from.spelling(key), history.last_added())
+    invariant every group in paired.all {
+      every member in group.members { kept.has(member) or @was_removed_last(group.shown) }
+    }
+
+    invariant every done in spared[..at] { kept.has(done) }
+
+    kept.add(entry)
+  }
+
+  kept
+}
+
+fn Sources.stays_removed(self, entry: Entered) -> Bool {
+  claim result == @was_removed_last(entry)
+
+  @removed.any(((outline, at)) => at > entry.added and outline.matches(entry.outline))
+}
+
+fn Sources.outcomes(self, paired: Groups, left: Groups) -> List<Outcome> {
+  proved require every group in paired.all { group.is_made_of(@entries()) }
+  proved require every group in left.all { group.is_made_of(@entries()) }
+  proved require @spares_all_it_should(paired, left)
+
+  claim every entry: Entered {
+    if paired.has(entry) {
+      any outcome in result { entry.is_in(outcome.members) }
     }
   }
 
-  merged
+  claim every outcome in result { @explains(outcome, left.shown()) }
+
+  staying = left.all.map(group => @kept_outcome(group))
+  gone = paired.all.filter(group => @stays_removed(group.shown))
+  going = gone.map(group => @removed_outcome(group))
+  prove every outcome in staying { @explains(outcome, left.shown()) }
+  prove every outcome in going { @explains(outcome, left.shown()) }
+  prove every entry: Entered {
+    if left.has(entry) {
+      any outcome in staying { entry.is_in(outcome.members) }
+    }
+  }
+
+  prove every at, group in gone {
+    every member in group.members {
+      if @was_removed_last(member) { member.is_in(going[at].members) }
+    }
+  }
+
+  prove every entry: Entered {
+    if paired.has(entry) and not left.has(entry) {
+      any outcome in going { entry.is_in(outcome.members) }
+    }
+  }
+
+  staying + going
 }
 
-// Of two duplicates, the saved cart's spelling is kept.
-pub fn Sources.spelling(self, key: AddressKey) -> addresses.Address {
-  (@saved.get(key) else @guest[key]).address
+fn Sources.kept_outcome(self, group: Group) -> Outcome {
+  reason: Reason = match group.members {
+    [only] => if @saved.has(only) { :kept } else { :added }
+    else => :combined
+  }
+
+  Outcome { reason, shown: group.shown, members: group.members }
 }
 
-fn Sources.history(self, key: AddressKey) -> History {
-  History {
-    saved: @saved.get(key)?.added,
-    guest: @guest.get(key)?.added,
-    removed: @removed.get(key),
+fn Sources.removed_outcome(self, group: Group) -> Outcome {
+  claim result.reason is :stays_removed and identical(result.shown, group.shown)
+  claim every member in result.members { member.is_in(group.members) and @was_removed_last(member) }
+  claim every member in group.members {
+    if @was_removed_last(member) { member.is_in(result.members) }
+  }
+
+  members = group.members.filter(member => @stays_removed(member))
+  Outcome { reason: :stays_removed, shown: group.shown, members }
+}
+
+// ## The terms of the claims
+
+spec fn Sources.entries(self) -> [Entered] { @saved + @guest }
+
+spec fn Sources.was_removed_last(self, entry: Entered) -> Bool {
+  any removal in @removed { entry.outline.matches(removal.0) and entry.added < removal.1 }
+}
+
+spec fn Sources.explains(self, outcome: Outcome, merged: [Entered]) -> Bool {
+  Outcome { reason, shown, members } = outcome
+  members.all(member => member.is_in(@entries()) and shown.stands_for(member)) and match reason {
+    :kept =>
+      members.size == 1 and shown.is_in(members) and @saved.has(shown) and shown.is_in(merged)
+    :added =>
+      members.size == 1 and shown.is_in(members) and shown.is_in(@guest) and shown.is_in(merged)
+    :combined => members.size >= 2 and shown.is_in(merged)
+    :stays_removed => @was_removed_last(shown) and members.all(member => @was_removed_last(member))
   }
 }
 
-fn reason_for(history: History) -> Reason {
-  if history.stays_removed() { return :stays_removed }
-  if history.guest is none { return :kept }
-  if history.saved is none { :added } else { :combined }
+spec fn Sources.spares_all_it_should(self, paired: Groups, left: Groups) -> Bool {
+  every group in paired.all {
+    every member in group.members {
+      left.has(member) or (@was_removed_last(member) and @was_removed_last(group.shown))
+    }
+  }
 }

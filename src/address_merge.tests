@@ -8,7 +8,7 @@ import ./addresses { Address }
 import ./shop {
   in_salem, new_guest, put_address, reasons, remove_address, sign_up, streets, with_shop,
 }
-import ./spellings
+import ./spellings { Spelling }
 
 with scenarios
 with Keys, keys.KeyChecks = shop.secrets()
@@ -114,6 +114,89 @@ test "nor does it carry a removal from one street to the other" {
     remove_address(ann, put_address(ann, in_salem(spark)))
     expect reasons(shop.merge(ann, guest)) == ["combined"] and streets(ann) == [s_park]
   })
+}
+
+test "nor does a saved one, in this merge or in the next" {
+  with_shop(() => {
+    (ann, guest) = (sign_up("ann"), new_guest())
+    _ = (put_address(ann, in_salem(either)), put_address(guest.client, in_salem(s_park)))
+    remove_address(guest.client, put_address(guest.client, in_salem(spark)))
+    expect reasons(shop.merge(ann, guest)) == ["stays_removed", "added"]
+    expect reasons(shop.merge(ann, new_guest())) == [] and streets(ann) == [s_park]
+  })
+}
+
+test "the explanation says when it's the saved spelling that gave way" {
+  with_shop(() => {
+    (ann, guest) = (sign_up("ann"), new_guest())
+    _ = shop.enter_address(ann, either)
+    for line1 in [s_park, spark] { _ = shop.enter_address(guest.client, line1) }
+    expect shop.messages(shop.merge(ann, guest)) == [
+      "Address Ann Lee, 100 S. Park Ave, Leeds, GB: added from the guest cart.",
+      "Address Ann Lee, 100 Spark Ave, Leeds, GB: kept once, since the saved cart had it as Ann Lee, 100 S.P.A.R.K. Ave, Leeds, GB.",
+    ]
+  })
+}
+
+// ## Many spellings at once
+
+fn entry(recipient: spellings.Way, street: spellings.Way, at: Int) -> Entered {
+  Spelling { recipient, street }.entered(at)
+}
+
+test "a chain of spellings doesn't lose the saved address in its middle" {
+  saved: List<Entered> = [
+    entry(:apart, :either, 1),
+    entry(:joined, :apart, 2),
+    entry(:joined, :joined, 3),
+  ]
+  guest: List<Entered> = [entry(:either, :apart, 4), entry(:either, :joined, 5)]
+  expect merge(Sources { saved, guest, removed: [] }).addresses
+    == [entry(:apart, :either, 1), entry(:joined, :apart, 4), entry(:joined, :joined, 5)]
+}
+
+test "two duplicates stay removed if each has a removal of its own" {
+  from = Sources {
+    saved: [entry(:apart, :either, 1)],
+    guest: [entry(:either, :apart, 2)],
+    removed: [entry(:apart, :joined, 3), entry(:joined, :apart, 4)].map(
+      gone => (copy gone.outline, gone.added)
+    ),
+  }
+
+  expect merge(from).addresses == []
+}
+
+type Action = save | enter_as_guest | remove
+
+fn after_steps(steps: [(Action, Spelling)]) -> Sources {
+  var from = Sources { saved: [], guest: [], removed: [] }
+  for at, (action, spelling) in steps {
+    entered = spelling.entered(at)
+    match action {
+      :save => from.saved = duplicates.fold(from.saved + [entered])
+      :enter_as_guest => from.guest = duplicates.fold(from.guest + [entered])
+      :remove => from.removed.push((entered.outline, entered.added))
+    }
+  }
+
+  from
+}
+
+test "plain addresses stay apart, and neither loading nor a later merge changes the result" (
+  steps: List<(Action, Spelling)>,
+) {
+  from = after_steps(steps)
+  once = merge(from).addresses
+  live = (from.saved + from.guest).filter(held => not from.stays_removed(held))
+  plain = spellings.all()
+    .filter(one => one.is_plain())
+    .map(one => one.entered(0))
+    .filter(one => live.any(held => held.address == one.address))
+  for kept in once { expect plain.count(one => one.matches(kept)) <= 1 }
+
+  expect duplicates.fold(once) == once
+  expect merge(Sources { ..from, saved: once, guest: [] }).addresses == once
 }
 
 // ## Rows that were saved before initials were matched

@@ -79,6 +79,25 @@ fn Group.join(edit self, entry: Entered) {
   @members.push(entry)
 }
 
+pub inline fn Groups.filter(self, keep: pure fn(Entered) -> Bool) -> Groups {
+  Groups { all: @all.filter(group => keep(group.shown)) }
+}
+
+pub fn Groups.members(self) -> List<Entered> {
+  claim every entry: Entered { entry.is_in(result) == @has(entry) }
+
+  var found = List<Entered>()
+  for at, group in @all {
+    invariant every entry: Entered {
+      entry.is_in(found) == any done in @all[..at] { entry.is_in(done.members) }
+    }
+
+    found.extend(group.members)
+  }
+
+  found
+}
+
 // In the order that they were last entered.
 pub fn Groups.shown(self) -> List<Entered> {
   claim every group in @all { group.shown.is_in(result) }
@@ -117,11 +136,7 @@ pub fn fold(entries: [Entered]) -> List<Entered> {
 
   groups = Groups(entries.sorted_by(entry => entry.added).reversed())
   prove every entry: Entered { groups.has(entry) == entry.is_in(entries) }
-  prove every group in groups.all {
-    every member in group.members { groups.has(member) }
-  }
-
-  prove every group in groups.all { group.shown.comes_from(entries) }
+  proof nothing_is_made_up(groups, entries)
   prove every entry in entries { groups.has(entry) }
   groups.shown()
 }
@@ -138,6 +153,24 @@ pub spec fn is_ambiguous(entry: Entered, entries: [Entered]) -> Bool {
     any other in entries {
       one.matches(entry) and other.matches(entry) and not one.matches(other)
     }
+  }
+}
+
+pub spec fn Group.is_made_of(self, entries: [Entered]) -> Bool {
+  every member in @members { member.is_in(entries) }
+}
+
+pub proof fn nothing_is_made_up(groups: Groups, entries: [Entered]) {
+  require every entry: Entered {
+    if groups.has(entry) { entry.is_in(entries) }
+  }
+
+  claim every group in groups.all {
+    group.is_made_of(entries) and group.shown.comes_from(entries)
+  }
+
+  prove every group in groups.all {
+    every member in group.members { groups.has(member) }
   }
 }
 

@@ -2,7 +2,7 @@
 // saved as it was given, so later changes to the catalog don't alter it.
 import json { Json }
 import ./address_merge
-import ./addresses { Address }
+import ./addresses { Address, Entered }
 import ./carts
 import ./catalog { Catalog }
 import ./coupon_merge { Candidate }
@@ -112,18 +112,31 @@ fn money(cents: Int) -> Text { "{cents / 100}.{(cents % 100).zero_pad(2)}" }
 
 pub data AddressChange { reason: address_merge.Reason, message: Text, address_id: Text }
 
+// The saved cart's spellings come first, and each cart's are in the order that they were entered.
 pub fn of_addresses(from: address_merge.Sources, merged: address_merge.Merged) -> List<Change> {
-  merged.reasons.filter_map((key, reason) => {
-    outcome: Text = match reason {
-      :kept => return none
-      :added => "added from the guest cart"
-      :combined => "kept once, since the guest cart had it as {one_line(from.guest[key].address)}"
-      :stays_removed => "left out, because it was removed after it was last added"
-    }
+  merged.outcomes
+    .sorted_by(outcome => (not from.saved.has(outcome.members[0]), outcome.members[0].added))
+    .filter_map(outcome => {
+      (address, reason) = (outcome.shown.address, outcome.reason)
+      words: Text = match reason {
+        :kept => return none
+        :added => "added from the guest cart"
+        :combined => "kept once, since {other_spellings(outcome.members[1..], from)}"
+        :stays_removed => "left out, because it was removed after it was last added"
+      }
 
-    message = "Address {one_line(from.spelling(key))}: {outcome}."
-    Change.address(AddressChange { reason, message, address_id: carts.address_id(key) })
-  })
+      message = "Address {one_line(address)}: {words}."
+      Change.address(AddressChange { reason, message, address_id: carts.address_id(address.key()) })
+    })
+}
+
+fn other_spellings(others: [Entered], from: address_merge.Sources) -> Text {
+  others
+    .map(other => {
+      cart = if from.guest.has(other) { "guest" } else { "saved" }
+      "the {cart} cart had it as {one_line(other.address)}"
+    })
+    .join(" and ")
 }
 
 fn one_line(address: Address) -> Text {

@@ -147,8 +147,8 @@ fn Both.merge_coupons(self, edit tx: Tx, subtotal: Subtotal) -> (Map<Text, Tick>
 
 fn Both.merge_addresses(self, edit tx: Tx) -> (List<Entered>, List<Change>) {
   removed = removals.find_addresses(edit tx, @account, @saved.addresses + @guest.addresses)
-  from = address_merge.pair_up(@saved.addresses, @guest.addresses, removed)
+  from = address_merge.Sources { saved: @saved.addresses, guest: @guest.addresses, removed }
 
   merged = address_merge.merge(from)
-  (merged.addresses.values(), explanation.of_addresses(from, merged))
+  (copy merged.addresses, explanation.of_addresses(from, merged))
 }

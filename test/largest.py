@@ -28,6 +28,20 @@ def look_alike(n):
     return {part: "1 " * 100 for part in address(n)} | {"region": region, "country": "US"}
 
 
+def crossing(part, n):
+    """Those that vary in one part all differ, and each matches all that vary in the other."""
+    streets = "".join(" S Ok" if n >> bit & 1 else " Sok" for bit in range(7))
+    either = {other: "1 " * 75 + " S.O.K." * 7 for other in ["city", "region"]}
+    return look_alike(0) | either | {part: "1 " * 75 + streets}
+
+
+def merge_timed(what, account, guest):
+    started = time.monotonic()
+    reply = ok("POST", "/merges", account, {"guest_token": guest})
+    print(f"Merging {what} took {time.monotonic() - started:.2f} s.")
+    return reply
+
+
 def fill(token):
     for n in range(LINES // 2):
         cart = ok("PUT", "/cart/lines", token, line(PRODUCT, n))
@@ -57,9 +71,7 @@ with server():
     with ThreadPoolExecutor() as pool:
         list(pool.map(fill, [ann, guest]))
 
-    started = time.monotonic()
-    merged = ok("POST", "/merges", ann, {"guest_token": guest})
-    print(f"The largest merge took {time.monotonic() - started:.2f} s.")
+    merged = merge_timed("the largest carts", ann, guest)
     assert len(merged["merge"]["changes"]) == LINES + COUPONS + ADDRESSES
     assert merged["cart"]["discount_cents"] == LINES * UNITS * PRICE
     assert ok("GET", f"/support/merges/{merged['merge']['id']}", admin) == merged["merge"]
@@ -82,7 +94,14 @@ with server():
     for n in range(ADDRESSES):
         for token in [bo, twin]:
             ok("PUT", "/cart/addresses", token, look_alike(n))
-    assert len(ok("POST", "/merges", bo, {"guest_token": twin})["cart"]["addresses"]) == ADDRESSES
+    assert len(merge_timed("look-alikes", bo, twin)["cart"]["addresses"]) == ADDRESSES
+
+    # Every saved address matches every one of the guest's.
+    cy, other = log_in("/sign-up", "cy"), new_guest()
+    for n in range(ADDRESSES):
+        for token, part in [(cy, "city"), (other, "region")]:
+            ok("PUT", "/cart/addresses", token, crossing(part, n))
+    assert len(merge_timed("ambiguous addresses", cy, other)["cart"]["addresses"]) == ADDRESSES
 
     # One cart may make 2,000 changes at once, and gets a few more each minute.
     eager = new_guest()
