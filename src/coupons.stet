@@ -18,6 +18,8 @@ pub data Coupon is Json, Row {
 pub fn Coupon.has_expired(self, now: Moment) -> Bool { @expires_at is some(end) and now >= end }
 
 pub fn can_combine(together: [Coupon]) -> Bool {
+  claim result == is_allowed(together)
+
   together.size <= 1 or together.all(coupon => not coupon.is_exclusive)
 }
 
@@ -44,6 +46,8 @@ pub fn savings(together: [Coupon], subtotal: Subtotal) -> Int {
 
 // Returns all of `offered` that a shopper can have if they keep `coupon`.
 pub fn choice_with(coupon: Coupon, offered: [Coupon]) -> List<Coupon> {
+  claim if offered.has(coupon) { result.has(coupon) }
+
   if coupon.is_exclusive { [coupon] } else { offered.filter(other => not other.is_exclusive) }
 }
 
@@ -55,6 +59,9 @@ pub fn best(offered: [Coupon], subtotal: Subtotal) -> List<Coupon> {
 
   claim result.is_empty() == offered.is_empty()
 
+  // One is left out only if it can't be combined with those that are chosen.
+  claim every coupon in offered { result.has(coupon) or coupon.clashes_with(result) }
+
   // No other pick of them that's allowed would save more.
   claim every codes: Set<Text> {
     if is_allowed(picked(offered, codes)) {
@@ -65,6 +72,7 @@ pub fn best(offered: [Coupon], subtotal: Subtotal) -> List<Coupon> {
   var chosen = List<Coupon>()
   for at, coupon in offered {
     invariant chosen.is_empty() == (at == 0)
+    invariant at == 0 or every other in offered { chosen.has(other) or other.clashes_with(chosen) }
 
     invariant every tried in offered[..at] {
       savings_with(tried, offered, subtotal) <= exact_savings(chosen, subtotal)
@@ -95,6 +103,10 @@ spec fn picked(offered: [Coupon], codes: Set<Text>) -> [Coupon] {
 
 pub spec fn is_allowed(together: [Coupon]) -> Bool {
   every coupon in together { together.size == 1 or not coupon.is_exclusive }
+}
+
+pub spec fn Coupon.clashes_with(self, others: [Coupon]) -> Bool {
+  any other in others { @is_exclusive or other.is_exclusive }
 }
 
 spec fn savings_with(coupon: Coupon, offered: [Coupon], subtotal: Subtotal) -> Int {

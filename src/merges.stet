@@ -140,9 +140,7 @@ fn Both.merge_coupons(self, edit tx: Tx, subtotal: Subtotal) -> (Map<Text, Tick>
   })
 
   merged = coupon_merge.merge(candidates, subtotal, Clock.now())
-  chosen = candidates.filter(entry => merged.chosen.has(entry.coupon))
-  held = Map.of(chosen, entry => (copy entry.coupon.code, entry.history.last_added()))
-  (held, explanation.of_coupons(candidates, merged))
+  (copy merged.held, explanation.of_coupons(candidates, merged))
 }
 
 fn Both.merge_addresses(self, edit tx: Tx) -> (List<Entered>, List<Change>) {

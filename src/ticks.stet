@@ -11,6 +11,10 @@ pub data History { saved: Tick?, guest: Tick?, removed: Tick? }
   where saved is not none or guest is not none
 
 pub fn History.last_added(self) -> Tick {
+  claim @saved == result or @guest == result
+  claim if @saved is some(at) { at <= result }
+  claim if @guest is some(at) { at <= result }
+
   match (@saved, @guest) {
     (some(a), some(b)) => max(a, b)
     (some(only), none) | (none, some(only)) => only
