@@ -35,6 +35,16 @@ pub fn of_lines(
   merged: line_merge.Merged,
   known: Catalog,
 ) -> List<Change> {
+  claim every key, reason in merged.reasons {
+    reason is :kept or any change in result { change.reports_line(key, from, merged) }
+  }
+
+  claim every change in result {
+    any key, reason in merged.reasons {
+      reason is not :kept and change.reports_line(key, from, merged)
+    }
+  }
+
   merged.reasons.filter_map((key, reason) => {
     (saved_quantity, guest_quantity) = (from.saved.quantity(key), from.guest.quantity(key))
     quantity = merged.lines.quantity(key)
@@ -68,6 +78,21 @@ pub fn of_lines(
   })
 }
 
+spec fn Change.reports_line(
+  self,
+  key: LineKey,
+  from: line_merge.Sources,
+  merged: line_merge.Merged,
+) -> Bool {
+  self is :line(change)
+    and change.line_id == carts.line_id(key)
+    and change.item == key.item
+    and merged.reasons.get(key) == change.reason
+    and change.saved_quantity == from.saved.quantity(key)
+    and change.guest_quantity == from.guest.quantity(key)
+    and change.quantity == merged.lines.quantity(key)
+}
+
 fn describe_line(key: LineKey, known: Catalog) -> Text {
   parent = key.parent else return describe_item(key.item, known)
   "{describe_item(key.item, known)}, for {describe_item(parent, known)}"
@@ -83,6 +108,17 @@ fn describe_item(item: Item, known: Catalog) -> Text {
 pub data CouponChange { reason: coupon_merge.Reason, message: Text, code: Text }
 
 pub fn of_coupons(candidates: [Candidate], merged: coupon_merge.Merged) -> List<Change> {
+  claim every entry in candidates {
+    merged.reason_for(entry) is :kept
+      or any change in result { change.reports_coupon(entry, merged) }
+  }
+
+  claim every change in result {
+    any entry in candidates {
+      merged.reason_for(entry) is not :kept and change.reports_coupon(entry, merged)
+    }
+  }
+
   candidates.filter_map(entry => {
     (code, reason) = (entry.coupon.code, merged.reason_for(entry))
     outcome: Text = match reason {
@@ -96,6 +132,12 @@ pub fn of_coupons(candidates: [Candidate], merged: coupon_merge.Merged) -> List<
 
     Change.coupon(CouponChange { reason, message: "Coupon {code}: {outcome}.", code })
   })
+}
+
+spec fn Change.reports_coupon(self, entry: Candidate, merged: coupon_merge.Merged) -> Bool {
+  self is :coupon(change)
+    and change.code == entry.coupon.code
+    and change.reason == merged.reason_for(entry)
 }
 
 fn why_not_chosen(coupon: Coupon, merged: coupon_merge.Merged) -> Text {
@@ -114,6 +156,16 @@ pub data AddressChange { reason: address_merge.Reason, message: Text, address_id
 
 // The saved cart's spellings come first, and each cart's are in the order that they were entered.
 pub fn of_addresses(from: address_merge.Sources, merged: address_merge.Merged) -> List<Change> {
+  claim every outcome in merged.outcomes {
+    outcome.reason is :kept or any change in result { change.reports_address(outcome) }
+  }
+
+  claim every change in result {
+    any outcome in merged.outcomes {
+      outcome.reason is not :kept and change.reports_address(outcome)
+    }
+  }
+
   merged.outcomes
     .sorted_by(outcome => (not from.saved.has(outcome.members[0]), outcome.members[0].added))
     .filter_map(outcome => {
@@ -128,6 +180,12 @@ pub fn of_addresses(from: address_merge.Sources, merged: address_merge.Merged) -
       message = "Address {one_line(address)}: {words}."
       Change.address(AddressChange { reason, message, address_id: carts.address_id(address.key()) })
     })
+}
+
+spec fn Change.reports_address(self, outcome: address_merge.Outcome) -> Bool {
+  self is :address(change)
+    and change.address_id == carts.address_id(outcome.shown.address.key())
+    and change.reason == outcome.reason
 }
 
 fn other_spellings(others: [Entered], from: address_merge.Sources) -> Text {

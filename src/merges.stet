@@ -81,6 +81,15 @@ fn take_in(edit tx: Tx, account: Owner, saved: Cart, token_hash: [u8; 32]) -> (C
     last access.lock_guest returned some(locked) and removals.inherit(_, account, locked) returned _
   }
 
+  // What's saved to the account, and returned, is the combined cart.
+  claim before carts.save(_, owner, _, cart) {
+    owner.id == account.id and last combine returned combined and identical(cart, combined.0)
+  }
+
+  claim if succeeds {
+    carts.save returned _ and last combine returned combined and identical(result, combined)
+  }
+
   guest = access.lock_guest(edit tx, token_hash)
     else fail error.new(404, "There's no such guest cart.", code: "unknown_guest")
   guest_cart = carts.load(edit tx, guest)
@@ -105,6 +114,26 @@ fn record(edit tx: Tx, account: Owner, token_hash: [u8; 32], explained: Explanat
 data Both { account: read Owner, saved: read Cart, guest: read Cart, known: Catalog }
 
 fn combine(edit tx: Tx, account: Owner, saved: Cart, guest: Cart) -> (Cart, Explanation) {
+  // The cart is what the three merges returned, and the explanation has all that they listed.
+  claim if succeeds {
+    last line_merge.merge returned merged and identical(result.0.lines, merged.lines)
+  }
+
+  claim if succeeds {
+    last coupon_merge.merge returned merged and identical(result.0.coupons, merged.held)
+  }
+
+  claim if succeeds {
+    last address_merge.merge returned merged and identical(result.0.addresses, merged.addresses)
+  }
+
+  claim if succeeds {
+    last explanation.of_lines returned first
+      and last explanation.of_coupons returned second
+      and last explanation.of_addresses returned third
+      and result.1.changes == first + second + third
+  }
+
   both = Both { account, saved, guest, known: catalog.load(edit tx, [saved, guest]) }
   (merged_lines, line_changes) = both.merge_lines(edit tx)
   (held, coupon_changes) = both.merge_coupons(edit tx, both.known.subtotal_cents(merged_lines))
