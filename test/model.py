@@ -1,7 +1,8 @@
 #!/usr/bin/env python3
 """Has a shopper use several devices at random, across two copies of the server, and compares each
-cart with a plain model of the rules."""
+cart and explanation with a plain model of the rules. A merchandiser keeps changing the catalog."""
 import itertools
+import math
 import random
 
 from harness import PORT, call, log_in, new_guest, ok, server
@@ -10,10 +11,16 @@ from harness import PORT, call, log_in, new_guest, ok, server
 # (item, add-on). A cart maps each line to its quantity and when that was last raised.
 ITEMS = [("tv", "acme", ""), ("tv", "bolt", ""), ("tv", "acme", "Ann"), ("mug", "acme", "")]
 WARRANTY = ("warranty", "acme", "")
-LIMITS = {"tv": 4, "mug": 9, "warranty": 3}
+LIMITS = {"tv": [4, 4, 2, 1, 0, None], "mug": [9, 2, None], "warranty": [3, 3, 1, 0, None]}
+
+# What's compared in each kind of change, besides its reason.
+FIELDS = {
+    "line": ["line_id", "saved_quantity", "guest_quantity", "quantity"],
+}
 
 rng = random.Random(1)
 clock = itertools.count(1)
+products = {}  # Their terms as they are now.
 
 
 def send(method, path, token, body=None):
@@ -24,11 +31,29 @@ def quantity(cart, line):
     return cart.get(line, (0, 0))[0]
 
 
-def room_for(cart, line):
+def change_product(product):
+    products[product] = {
+        "name": product,
+        "kind": "add_on" if product == "warranty" else "item",
+        "price_cents": rng.choice([100, 333, 1000]),
+        "purchase_limit": rng.choice(LIMITS[product]),
+    }
+    assert send("PUT", f"/products/{product}", admin, products[product])[0] == 200
+
+
+def room_in_limit(cart, line):
     product = line[-1][0]
+    limit = products[product]["purchase_limit"]
     others = sum(quantity(cart, other) for other in cart if other != line and other[-1][0] == product)
-    room = LIMITS[product] - others
-    return room if len(line) == 1 else min(room, quantity(cart, line[:1]))
+    return math.inf if limit is None else limit - others
+
+
+def room_on_item(cart, line):
+    return math.inf if len(line) == 1 else quantity(cart, line[:1])
+
+
+def origin(thing, saved, guest):
+    return "kept" if thing not in guest else "combined" if thing in saved else "added"
 
 
 class Device:
@@ -36,18 +61,29 @@ class Device:
         self.token, self.cart, self.removals, self.ids = token, {}, [], {}
 
     def check(self):
-        shown = send("GET", "/cart", self.token)[1]["lines"]
+        cart = send("GET", "/cart", self.token)[1]
+        self.check_lines(cart["lines"])
+        assert cart["subtotal_cents"] == self.subtotal()
+        return cart
+
+    def subtotal(self):
+        return sum(quantity(self.cart, line) * products[line[-1][0]]["price_cents"] for line in self.cart)
+
+    def check_lines(self, shown):
         items = {s["id"]: (s["product"], s["seller"], s["personalization"]) for s in shown}
         lines = {tuple(items[id] for id in (s.get("add_on_to"), s["id"]) if id): s for s in shown}
         self.ids = {line: s["id"] for line, s in lines.items()}
         expected = {line: quantity(self.cart, line) for line in self.cart}
         assert {line: s["quantity"] for line, s in lines.items()} == expected, (shown, expected)
+        for line, s in lines.items():
+            assert s["is_over_limit"] == (s["quantity"] > room_in_limit(self.cart, line)), shown
 
     def put(self, line, wanted):
         body = dict(zip(["product", "seller", "personalization"], line[-1]), quantity=wanted)
         if len(line) == 2:
             body["add_on_to"] = self.ids[line[:1]]
-        fits = wanted <= room_for(self.cart, line)
+        allowed = max(quantity(self.cart, line), room_in_limit(self.cart, line))
+        fits = wanted <= min(allowed, room_on_item(self.cart, line))
         assert send("PUT", "/cart/lines", self.token, body)[0] == (200 if fits else 409)
         if fits and wanted > quantity(self.cart, line):
             self.cart[line] = (wanted, next(clock))
@@ -66,54 +102,67 @@ class Device:
 
     def act(self):
         roll = rng.random()
-        if roll < 0.45 or not self.cart:
+        if roll < 0.08:
+            change_product(rng.choice(list(products)))
+        elif roll < 0.5 or not self.cart:
             self.put((rng.choice(ITEMS),), rng.randint(1, 3))
-        elif roll < 0.8:
+        elif roll < 0.85:
             self.put((rng.choice(list(self.cart))[0], WARRANTY), rng.randint(1, 3))
         else:
             self.remove(rng.choice(list(self.cart)))
         self.check()
 
-    def merge(self, guest):
-        """Returns the reasons that the explanation gave."""
-        saved, self.cart = self.cart, {}
-        self.removals += guest.removals
+    def has_removed(self, thing, since):
+        return any(gone == thing and at > since for gone, at in self.removals)
+
+    def merge_lines(self, guest):
+        saved, self.cart, ids = self.cart, {}, self.ids | guest.ids
         added = {line: max(c[line][1] for c in (saved, guest.cart) if line in c) for line in saved | guest.cart}
         for line in sorted(added, key=lambda line: (len(line), -added[line])):
-            kept = min(max(quantity(saved, line), quantity(guest.cart, line)), room_for(self.cart, line))
-            if kept and not any(gone == line and at > added[line] for gone, at in self.removals):
-                self.cart[line] = (kept, added[line])
+            had = quantity(saved, line), quantity(guest.cart, line)
+            items = room_on_item(self.cart, line)
+            bounds = {
+                "stays_removed": 0 if self.has_removed(line, added[line]) else math.inf,
+                origin(line, saved, guest.cart): max(had),
+                "fewer_items" if items else "item_gone": items,
+                "limited": room_in_limit(self.cart, line),
+            }
+            reason = min(bounds, key=bounds.get)
+            if bounds[reason]:
+                self.cart[line] = (bounds[reason], added[line])
+            yield "line", reason, ids[line], *had, bounds[reason]
 
-        ids = self.ids | guest.ids
-        changes = send("POST", "/merges", self.token, {"guest_token": guest.token})[1]["merge"]["changes"]
-        assert {c["line_id"]: [c["saved_quantity"], c["guest_quantity"], c["quantity"]] for c in changes} == {
-            ids[line]: [quantity(cart, line) for cart in (saved, guest.cart, self.cart)]
-            for line in added
-            if line in guest.cart or quantity(saved, line) != quantity(self.cart, line)
-        }
-        self.check()
-        return {change["reason"] for change in changes}
+    def merge(self, guest):
+        self.removals += guest.removals
+        expected = [change for change in self.merge_lines(guest) if change[1] != "kept"]
+        reply = send("POST", "/merges", self.token, {"guest_token": guest.token})[1]
+        listed = [tuple(c[f] for f in ["about", "reason", *FIELDS[c["about"]]]) for c in reply["merge"]["changes"]]
+        assert sorted(listed) == sorted(expected), (listed, expected)
+        assert not reply["is_repeat"] and reply["cart"] == self.check()
+        return reply["merge"]
 
 
 with server(), server(PORT + 1):
     admin = log_in("/sign-in", "admin")
-    for product, limit in LIMITS.items():
-        terms = {"name": product, "price_cents": 100, "purchase_limit": limit}
-        ok("PUT", f"/products/{product}", admin, terms | {"kind": "add_on" if product == "warranty" else "item"})
+    for product in LIMITS:
+        change_product(product)
 
-    reasons = set()
-    for n in range(20):
+    reasons = {about: set() for about in FIELDS}
+    for n in range(30):
         account = Device(log_in("/sign-up", f"shopper{n}"))
-        guests, merged = [Device(new_guest()) for _ in range(5)], []
+        guests, merged = [Device(new_guest()) for _ in range(5)], {}
         while guests:
             for _ in range(16):
                 rng.choice([account] + guests).act()
-            merged.append(guests.pop())
-            reasons |= account.merge(merged[-1])
+            guest = guests.pop()
+            merged[guest.token] = account.merge(guest)
+            for change in merged[guest.token]["changes"]:
+                reasons[change["about"]].add(change["reason"])
 
             account.act()
-            repeat = send("POST", "/merges", account.token, {"guest_token": rng.choice(merged).token})
-            assert repeat[1]["is_repeat"]
-            account.check()
+            token = rng.choice(list(merged))
+            repeat = send("POST", "/merges", account.token, {"guest_token": token})[1]
+            assert repeat == {"is_repeat": True, "merge": merged[token], "cart": account.check()}
 
-    assert reasons == {"added", "combined", "stays_removed", "limited", "item_gone", "fewer_items"}, reasons
+    common = {"added", "combined", "stays_removed"}
+    assert reasons["line"] == common | {"limited", "item_gone", "fewer_items"}, reasons
