@@ -12,15 +12,26 @@ from harness import PORT, call, log_in, new_guest, ok, server
 ITEMS = [("tv", "acme", ""), ("tv", "bolt", ""), ("tv", "acme", "Ann"), ("mug", "acme", "")]
 WARRANTY = ("warranty", "acme", "")
 LIMITS = {"tv": [4, 4, 2, 1, 0, None], "mug": [9, 2, None], "warranty": [3, 3, 1, 0, None]}
+CODES = ["A", "B", "C", "D"]
+
+# Each place has several spellings, and the model knows it by its position here.
+PLACES = [
+    ["PO Box 5", "P.O. Box 5", "p o box #5"],
+    ["100 SW A St", "100 S.W. A Street", "100 S W A st."],
+    ["100 S. Park Ave", "100 S Park Avenue"],
+    ["100 Spark Ave"],
+]
 
 # What's compared in each kind of change, besides its reason.
 FIELDS = {
     "line": ["line_id", "saved_quantity", "guest_quantity", "quantity"],
+    "coupon": ["code"],
+    "address": ["address_id"],
 }
 
 rng = random.Random(1)
 clock = itertools.count(1)
-products = {}  # Their terms as they are now.
+products, coupons = {}, {}  # Their terms as they are now.
 
 
 def send(method, path, token, body=None):
@@ -41,6 +52,34 @@ def change_product(product):
     assert send("PUT", f"/products/{product}", admin, products[product])[0] == 200
 
 
+def change_coupon(code):
+    coupons[code] = {
+        "percent_off": rng.choice([0, 10]),
+        "cents_off": rng.choice([0, 100, 200]),
+        "min_spend_cents": rng.choice([0, 0, 1000]),
+        "is_exclusive": rng.random() < 0.4,
+        "expires_at": rng.choice([None, None, None, "2001-01-01T00:00:00Z", "2999-01-01T00:00:00Z"]),
+    }
+    assert send("PUT", f"/coupons/{code}", admin, coupons[code])[0] == 200
+
+
+def has_expired(code):
+    return (coupons[code]["expires_at"] or "").startswith("2001")
+
+
+def savings(codes, subtotal):
+    terms = [coupons[code] for code in codes if subtotal >= coupons[code]["min_spend_cents"]]
+    return min(subtotal, sum(subtotal * t["percent_off"] // 100 + t["cents_off"] for t in terms))
+
+
+def best(codes, subtotal):
+    """A tie goes to the choice that has the earliest of `codes`."""
+    live = [code for code in codes if not has_expired(code)]
+    together = [code for code in live if not coupons[code]["is_exclusive"]]
+    choices = [together if code in together else [code] for code in live]
+    return max(choices, key=lambda choice: savings(choice, subtotal), default=[])
+
+
 def room_in_limit(cart, line):
     product = line[-1][0]
     limit = products[product]["purchase_limit"]
@@ -59,11 +98,15 @@ def origin(thing, saved, guest):
 class Device:
     def __init__(self, token):
         self.token, self.cart, self.removals, self.ids = token, {}, [], {}
+        self.coupons = {}  # When each code was last entered.
+        self.addresses = {}  # For each place, when it was last entered, its spelling and its id.
 
     def check(self):
         cart = send("GET", "/cart", self.token)[1]
         self.check_lines(cart["lines"])
-        assert cart["subtotal_cents"] == self.subtotal()
+        self.check_coupons(cart)
+        shown = [(a["address"]["line1"], a["id"]) for a in cart["addresses"]]
+        assert shown == [entry[1:] for entry in sorted(self.addresses.values())], (shown, self.addresses)
         return cart
 
     def subtotal(self):
@@ -77,6 +120,14 @@ class Device:
         assert {line: s["quantity"] for line, s in lines.items()} == expected, (shown, expected)
         for line, s in lines.items():
             assert s["is_over_limit"] == (s["quantity"] > room_in_limit(self.cart, line)), shown
+
+    def check_coupons(self, cart):
+        subtotal, codes = self.subtotal(), sorted(self.coupons, key=self.coupons.get)
+        applied = [code for code in best(codes, subtotal) if subtotal >= coupons[code]["min_spend_cents"]]
+        assert cart["coupons"] == [{"code": code, "is_applied": code in applied} for code in codes], (cart, codes)
+        discount = savings(applied, subtotal)
+        assert (cart["subtotal_cents"], cart["discount_cents"]) == (subtotal, discount), cart
+        assert cart["total_cents"] == subtotal - discount, cart
 
     def put(self, line, wanted):
         body = dict(zip(["product", "seller", "personalization"], line[-1]), quantity=wanted)
@@ -100,7 +151,7 @@ class Device:
     def with_add_ons(self, line):
         return [other for other in self.cart if other[: len(line)] == line]
 
-    def act(self):
+    def edit_lines(self):
         roll = rng.random()
         if roll < 0.08:
             change_product(rng.choice(list(products)))
@@ -110,6 +161,36 @@ class Device:
             self.put((rng.choice(list(self.cart))[0], WARRANTY), rng.randint(1, 3))
         else:
             self.remove(rng.choice(list(self.cart)))
+
+    def edit_coupons(self):
+        roll, code = rng.random(), rng.choice(CODES)
+        path = f"/cart/coupons/{rng.choice([code, code.lower()])}"
+        if roll < 0.15:
+            change_coupon(code)
+        elif roll < 0.6 and code in self.coupons:
+            assert send("DELETE", path, self.token)[0] == 200
+            del self.coupons[code]
+            self.removals.append((code, next(clock)))
+        else:
+            live = [other for other in {code, *self.coupons} if not has_expired(other)]
+            clash = len(live) > 1 and any(coupons[other]["is_exclusive"] for other in live)
+            status = 422 if has_expired(code) else 409 if clash else 200
+            assert send("PUT", path, self.token)[0] == status
+            if status == 200:
+                self.coupons[code] = next(clock)
+
+    def edit_addresses(self):
+        place = rng.randrange(len(PLACES))
+        if place in self.addresses and rng.random() < 0.5:
+            assert send("DELETE", f"/cart/addresses/{self.addresses.pop(place)[2]}", self.token)[0] == 200
+            self.removals.append((place, next(clock)))
+        else:
+            address = {"recipient": "Ann Lee", "line1": rng.choice(PLACES[place]), "city": "Salem", "country": "US"}
+            shown = send("PUT", "/cart/addresses", self.token, address)[1]["addresses"][-1]
+            self.addresses[place] = (next(clock), address["line1"], shown["id"])
+
+    def act(self):
+        rng.choice([self.edit_lines, self.edit_lines, self.edit_coupons, self.edit_addresses])()
         self.check()
 
     def has_removed(self, thing, since):
@@ -132,9 +213,30 @@ class Device:
                 self.cart[line] = (bounds[reason], added[line])
             yield "line", reason, ids[line], *had, bounds[reason]
 
+    def merge_coupons(self, guest):
+        saved = self.coupons
+        codes = sorted(saved | guest.coupons, key=lambda code: (code not in saved, code))
+        added = {code: max(saved.get(code, 0), guest.coupons.get(code, 0)) for code in codes}
+        wanted = [code for code in codes if not self.has_removed(code, added[code])]
+        self.coupons = {code: added[code] for code in best(wanted, self.subtotal())}
+        for code in codes:
+            why_not = "stays_removed" if code not in wanted else "expired" if has_expired(code) else "not_combinable"
+            yield "coupon", origin(code, saved, guest.coupons) if code in self.coupons else why_not, code
+
+    def merge_addresses(self, guest):
+        saved, self.addresses = self.addresses, {}
+        for place, (_, spelling, id) in (guest.addresses | saved).items():
+            added = max(cart[place][0] for cart in (saved, guest.addresses) if place in cart)
+            if self.has_removed(place, added):
+                yield "address", "stays_removed", id
+            else:
+                self.addresses[place] = (added, spelling, id)
+                yield "address", origin(place, saved, guest.addresses), id
+
     def merge(self, guest):
         self.removals += guest.removals
-        expected = [change for change in self.merge_lines(guest) if change[1] != "kept"]
+        outcomes = [*self.merge_lines(guest), *self.merge_coupons(guest), *self.merge_addresses(guest)]
+        expected = [change for change in outcomes if change[1] != "kept"]
         reply = send("POST", "/merges", self.token, {"guest_token": guest.token})[1]
         listed = [tuple(c[f] for f in ["about", "reason", *FIELDS[c["about"]]]) for c in reply["merge"]["changes"]]
         assert sorted(listed) == sorted(expected), (listed, expected)
@@ -146,13 +248,15 @@ with server(), server(PORT + 1):
     admin = log_in("/sign-in", "admin")
     for product in LIMITS:
         change_product(product)
+    for code in CODES:
+        change_coupon(code)
 
     reasons = {about: set() for about in FIELDS}
     for n in range(30):
         account = Device(log_in("/sign-up", f"shopper{n}"))
         guests, merged = [Device(new_guest()) for _ in range(5)], {}
         while guests:
-            for _ in range(16):
+            for _ in range(32):
                 rng.choice([account] + guests).act()
             guest = guests.pop()
             merged[guest.token] = account.merge(guest)
@@ -166,3 +270,5 @@ with server(), server(PORT + 1):
 
     common = {"added", "combined", "stays_removed"}
     assert reasons["line"] == common | {"limited", "item_gone", "fewer_items"}, reasons
+    assert reasons["coupon"] == common | {"expired", "not_combinable"}, reasons
+    assert reasons["address"] == common, reasons
