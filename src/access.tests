@@ -1,6 +1,7 @@
 import keys
 import server/access_test { Customer }
-import server/scenarios
+import server/scenarios { Reply, TestClient, anonymous }
+import server/two_worlds
 import ./shop { enter_address, enter_coupon, put_add_on, put_line, with_shop }
 
 with scenarios
@@ -42,4 +43,45 @@ test "each route keeps shoppers apart" {
     // get a row of their own with the same id.
     :shared_input("PUT /cart/lines", "personalization"),
   ])
+}
+
+// Merges are numbered by one counter, so others can tell that there was one, but not what it held.
+test "no reply to another shopper, a guest or a merchandiser depends on what Ann merged or removed" {
+  set_time_limit(10m)
+  two_worlds.run(with_shop, worlds => {
+    shop.offer([("five", shop.five_off), ("fifth", shop.fifth_off)])
+    (ann, bo, mel) = (shop.sign_up("ann"), shop.sign_up("bo"), shop.hire("mel", "merchandiser"))
+    (anns_guest, bos_guest, stranger) =
+      (shop.new_guest("ann"), shop.new_guest("bo"), shop.new_guest("cy"))
+    _ = fill(bos_guest.client, "console", "five", "P.O. Box 5")
+
+    _ = worlds.secretly_either(
+      owner: ann,
+      outsiders: [bo, mel, stranger.client, anonymous()],
+      () => {
+        remove_all(ann, fill(ann, "console", "five", "PO Box 5"))
+        _ = fill(anns_guest.client, "mug", "fifth", "1 High Street")
+        shop.merge(ann, anns_guest)
+      },
+      () => {
+        remove_all(ann, fill(ann, "mug", "fifth", "1 High Street"))
+        _ = fill(anns_guest.client, "console", "five", "PO Box 5")
+        shop.merge(ann, anns_guest)
+      },
+    )
+
+    expect shop.merge(bo, anns_guest).status() == 404
+    expect shop.reasons(shop.merge(bo, bos_guest)) == ["added", "added", "added"]
+  })
+}
+
+fn fill(shopper: TestClient, product: Str, code: Str, line1: Str) -> Reply {
+  _ = (put_line(shopper, product, 2), enter_coupon(shopper, code))
+  enter_address(shopper, line1)
+}
+
+fn remove_all(shopper: TestClient, cart: Reply) {
+  expect shopper.delete("/cart/lines/{cart.text_at("lines.0.id")}").status() == 200
+  expect shopper.delete("/cart/coupons/{cart.text_at("coupons.0.code")}").status() == 200
+  shop.remove_address(shopper, cart.text_at("addresses.0.id"))
 }
