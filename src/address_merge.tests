@@ -1,5 +1,4 @@
 import keys
-import server/auth { Owner }
 import server/db
 import server/scenarios
 import server/test_db
@@ -209,13 +208,9 @@ const older_ids: List<(Text, Text)> = [
   ("100 SW A St", "693db3082caa859a0b584a1e70981d26"),
 ]
 
-fn anns_owner() -> Owner {
-  test_db.owner(shop.send_login("/sign-in", "ann").text_at("id"))
-}
-
 test "an older cart that has both spellings shows the last, and removing that removes both" {
   with_shop(() => with db.Pool = db.new_pool(), db.Db = test_db.of_scene() {
-    (ann, owner) = (sign_up("ann"), anns_owner())
+    (ann, owner) = (sign_up("ann"), shop.owner_of("ann"))
     _ = shop.put_line(ann, "mug", 1)  // This makes the cart's row.
     for (line1, _) in older_ids {
       _ = db.execute("""
@@ -235,7 +230,7 @@ test "an older cart that has both spellings shows the last, and removing that re
 test "an older removal holds against the spelling that was removed" {
   (line1, id) = older_ids[each(0..older_ids.size)]
   with_shop(() => with db.Pool = db.new_pool(), db.Db = test_db.of_scene() {
-    (ann, owner, guest) = (sign_up("ann"), anns_owner(), new_guest())
+    (ann, owner, guest) = (sign_up("ann"), shop.owner_of("ann"), new_guest())
     _ = put_address(guest.client, in_salem(line1))
     _ = shop.put_line(ann, "mug", 1)  // This makes the cart's row.
     _ = db.execute(

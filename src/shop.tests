@@ -3,6 +3,7 @@
 import json
 import keys { FakeKeys }
 import sql
+import server/auth { Owner }
 import server/db { Schema }
 import server/scenarios { Reply, TestClient, anonymous, as_user }
 import server/test_db
@@ -37,6 +38,9 @@ pub fn send_login(path: Str, name: Str) -> Reply {
 
 pub fn sign_up(name: Str) -> TestClient { as_user(name).with_login(send_login("/sign-up", name)) }
 pub fn sign_in(name: Str) -> TestClient { as_user(name).with_login(send_login("/sign-in", name)) }
+
+// For a test's own statements.
+pub fn owner_of(name: Str) -> Owner { test_db.owner(send_login("/sign-in", name).text_at("id")) }
 
 pub fn hire(name: Str, role: Str) -> TestClient {
   joined = send_login("/sign-up", name)
