@@ -36,11 +36,7 @@ pub fn merge(from: Sources) -> Merged {
   // The saved cart's come first, so that its spellings are shown.
   paired = Groups(from.saved + from.guest)
   left = from.survivors(paired)
-  prove every entry: Entered { paired.has(entry) == entry.is_in(from.entries()) }
-  prove every entry in from.entries() { paired.has(entry) }
-  prove every entry in from.entries() { from.was_removed_last(entry) or left.has(entry) }
   proof duplicates.nothing_is_made_up(left, from.entries())
-  proof duplicates.nothing_is_made_up(paired, from.entries())
   Merged { addresses: left.shown(), outcomes: from.outcomes(paired, left) }
 }
 

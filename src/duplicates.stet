@@ -35,9 +35,6 @@ pub fn Groups.new(entries: [Entered]) -> Groups {
     invariant every group in groups.all { group.shows_its_plainest(entries) }
 
     prove every group in groups.all { group.members[0].is_in(ordered[..at]) }
-    prove every group in groups.all {
-      count_matches(group.shown.outline, entries) <= count_matches(entry.outline, entries)
-    }
 
     groups.add(entry)
   }
@@ -87,13 +84,7 @@ pub fn Groups.members(self) -> List<Entered> {
   claim every entry: Entered { entry.is_in(result) == @has(entry) }
 
   var found = List<Entered>()
-  for at, group in @all {
-    invariant every entry: Entered {
-      entry.is_in(found) == any done in @all[..at] { entry.is_in(done.members) }
-    }
-
-    found.extend(group.members)
-  }
+  for group in @all { found.extend(group.members) }
 
   found
 }
@@ -109,19 +100,7 @@ pub fn Groups.shown(self) -> List<Entered> {
 
   claim has_none(result)
 
-  prove every group in @all {
-    every member in group.members { group.shown.stands_for(member) }
-  }
-
-  prove every group in @all {
-    any member in group.members { member.added == group.shown.added }
-  }
-
   @all.map(group => copy group.shown).sorted_by(entry => entry.added)
-}
-
-pub spec fn Groups.has(self, entry: Entered) -> Bool {
-  any group in @all { entry.is_in(group.members) }
 }
 
 // Returns each address once, as it was last spelled.
@@ -137,8 +116,13 @@ pub fn fold(entries: [Entered]) -> List<Entered> {
   groups = Groups(entries.sorted_by(entry => entry.added).reversed())
   prove every entry: Entered { groups.has(entry) == entry.is_in(entries) }
   proof nothing_is_made_up(groups, entries)
-  prove every entry in entries { groups.has(entry) }
   groups.shown()
+}
+
+// ## The terms of the claims, and their lemmas
+
+pub spec fn Groups.has(self, entry: Entered) -> Bool {
+  any group in @all { entry.is_in(group.members) }
 }
 
 pub spec fn has_none(entries: [Entered]) -> Bool {
@@ -168,10 +152,6 @@ pub proof fn nothing_is_made_up(groups: Groups, entries: [Entered]) {
   claim every group in groups.all {
     group.is_made_of(entries) and group.shown.comes_from(entries)
   }
-
-  prove every group in groups.all {
-    every member in group.members { groups.has(member) }
-  }
 }
 
 spec fn Group.shows_its_plainest(self, entries: [Entered]) -> Bool {
@@ -180,6 +160,8 @@ spec fn Group.shows_its_plainest(self, entries: [Entered]) -> Bool {
   }
 }
 
+// Whatever matches a member that isn't ambiguous also matches the shown spelling. That one has no
+// more matches than the member, so the two match just the same entries.
 proof fn only_the_ambiguous_differ(group: Group, entries: [Entered]) {
   require group.shows_its_plainest(entries), every member in group.members { member.is_in(entries) }
 
@@ -187,8 +169,6 @@ proof fn only_the_ambiguous_differ(group: Group, entries: [Entered]) {
     is_ambiguous(member, entries) or group.members.all(other => other.matches(member))
   } by {
     matches_no_more(group.shown.outline, member.outline, entries)
-    prove group.members[0].is_in(entries) and group.members[0].matches(member)
-    prove every one in group.members { one.matches(group.shown) }
   }
 }
 

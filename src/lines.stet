@@ -153,7 +153,6 @@ pub fn Lines.remove(edit self, key: LineKey) -> List<LineKey> {
 
   removed = @by_key.keys().filter(other => other.goes_with(key))
   @by_key.retain((other, _) => not other.goes_with(key))
-  prove every other, line in @by_key { (old @by_key).get(other) == line }
   removed
 }
 
