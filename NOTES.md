@@ -2,6 +2,9 @@
 
 ## Open questions
 - **Is a lone letter always an initial?** Here it is, since "N E St" has to go on matching "N.E. St", and periods mustn't matter. So North E Street, if it's written "N E St", matches "NE St", and "Unit A, B" matches "Unit AB".
+- **Should respelling an address be able to change its street?** A shopper who enters "S. Park", then "S.P.A.R.K.", then "Spark" in one cart is left with "Spark", since each respells the one before. Keeping the plainer spelling would prevent that, but a cart then wouldn't always show an address as it was last entered.
+- **Which gives way when rules 8 and 10 clash?** Every saved address can fit several of the guest's, and the other way round. Here rule 8 holds: each is kept in a spelling that fits it, even if that also fits another.
+- **May shoppers tell how many merges there have been?** Here they can, since merges are numbered by one counter.
 
 ## Rules that must always hold
 1. A line that's in both of my carts gets the larger quantity, never the sum. I lose nothing unless another rule takes it.
@@ -26,7 +29,7 @@
 - A guest's removals pass to the account, and hold against guest carts that are merged later. What a merge leaves out doesn't count as removed by the shopper.
 - A merge uses up the guest cart, and its token then gets 401. A repeat replies with the first explanation and the cart as it is now. Another account gets 404.
 - An explanation doesn't list what only the saved cart had and the merge left alone. It's kept for good, as it was given.
-- An exclusive coupon can't be combined with any other, and all the rest can be. The coupons that save most on the merged cart win, and the saved cart's win a tie. Codes ignore case.
+- An exclusive coupon can't be combined with any other, and all the rest can be. The coupons that save most on the merged cart win, and the saved cart's win a tie. After that, the first code in alphabetical order does. Codes ignore case.
 - A coupon is worth its percentage of the whole subtotal, rounded down, plus its cents. Under its minimum spend it's worth nothing, but can stay in the cart.
 - Entering a coupon that can't be combined is refused. If a cart's coupons expire or are made exclusive later, the best allowed choice has `is_applied`.
 - Two addresses are duplicates if their recipient, street, city, region, postal code and country all match. Case and how accents are encoded never count, and these are the only other differences that are overlooked:
@@ -35,8 +38,9 @@
   - Every other break has to be in both addresses. "S. Park" isn't "Spark", "1.5" isn't "15", and "12 A" isn't "12A".
   - In the street, Apartment, Avenue, Boulevard, Court, Drive, Lane, Road, Street and Suite count as Apt, Ave, Blvd, Ct, Dr, Ln, Rd, St and Ste. That comes before matching, and also applies to a whole run of initials that spells one, such as "D.R.I.V.E."
   - In a postal code, spaces, periods, commas, # and hyphens are ignored.
-- A cart shows an address as it was last entered, even an older cart that holds two spellings. A merge keeps the saved spelling.
+- A cart shows an address as it was last entered, even an older cart that holds two spellings. A merge keeps the saved spelling, unless that fits more of the two carts' addresses than the guest's does.
 - If a spelling fits several different addresses in a cart, as "S.P.A.R.K." fits "S. Park" and "Spark", it's taken for the one that was entered last, in that one's spelling. The others stay.
+- A removal takes only the spellings that it matches. So if "Spark" was removed last, a saved "S.P.A.R.K." stays removed, and the guest's "S. Park" is added.
 - An address keeps its id when it's respelled, unless its initials stand beside others, as in "SW A" and "S.W. A".
 - A removal that was saved before initials were matched holds against the spelling that was removed. Only a hash of it was kept, so the other spelling alone doesn't find it.
 - A product has one price, and sellers aren't checked.
