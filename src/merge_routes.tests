@@ -1,6 +1,6 @@
 import keys
 import tasks
-import server/scenarios { TestClient, anonymous, wait }
+import server/scenarios { TestClient, anonymous, as_user, wait }
 import ./shop {
   contents, enter_address, enter_coupon, merge, messages, new_guest, put_add_on, put_line, sign_up,
   with_shop,
@@ -125,6 +125,21 @@ test "the shopper and support agents read the same explanation later, and nobody
       expect other.get("/merges/{id}").status() == 404
       expect other.get("/support/merges/{id}").status() == 403
       expect other.get("/support/merges?account=ann").status() == 403
+    }
+  })
+}
+
+test "support finds a shopper by any name that they can sign in with" {
+  with_shop(() => {
+    sue = shop.hire("sue", "support")
+    for name in ["ann@example.com", "bo+shop@example.com", "Cy Lee", "Zoë"] {
+      id = merge(as_user("shopper").with_login(shop.send_login("/sign-up", name)), new_guest())
+        .int_at("merge.id")
+      for typed in [copy name, name.upper_ascii()] {
+        page = sue.get("/support/merges?account={typed.percent_encode()}")
+        expect page.status() == 200
+        expect page.int_at("items.size") == 1 and page.int_at("items.0.id") == id
+      }
     }
   })
 }
