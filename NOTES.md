@@ -29,6 +29,7 @@
 - A guest's removals pass to the account, and hold against guest carts that are merged later. What a merge leaves out doesn't count as removed by the shopper.
 - A merge uses up the guest cart, and its token then gets 401. A repeat replies with the first explanation and the cart as it is now. Another account gets 404.
 - An explanation doesn't list what only the saved cart had and the merge left alone. It's kept for good, as it was given.
+- Support finds a shopper by the name that they sign in with, in any case. That may be an email address, and nothing checks that it's theirs.
 - An exclusive coupon can't be combined with any other, and all the rest can be. The coupons that save most on the merged cart win, and the saved cart's win a tie. After that, the first code in alphabetical order does. Codes ignore case.
 - A coupon is worth its percentage of the whole subtotal, rounded down, plus its cents. Under its minimum spend it's worth nothing, but can stay in the cart.
 - Entering a coupon that can't be combined is refused. If a cart's coupons expire or are made exclusive later, the best allowed choice has `is_applied`.

@@ -54,7 +54,8 @@ fn show_own(shopper: SignedIn<Text>, edit tx: Tx, id: Int) -> MergeView {
 }
 
 fn list_for_support(agent: Agent, of: OfAccount, paging: Paging) -> Page<Listed> {
-  shopper = error.found(members_sql.by_name(of.account))
+  // `by_name` skips an email address until it's confirmed, and this service confirms none.
+  shopper = error.found(members_sql.any_by_name(of.account))
   list(access.merges_for_support(agent).where("owner = {shopper.id}"), paging)
 }
 
