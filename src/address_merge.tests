@@ -53,6 +53,22 @@ test "numbers and ordinary words aren't run together" {
   })
 }
 
+test "a unit's or a house's letter isn't run into the street's" {
+  (saved, entered) = each(
+    (in_salem("100 4th Ave N #E"), in_salem("100 4th Ave NE")),
+    (Address { ..in_salem("100 Main St S"), line2: "W" }, in_salem("100 Main St SW")),
+    (in_salem("12 A, B Street"), in_salem("12 AB Street")),
+  )
+  with_shop(() => {
+    (ann, guest) = (sign_up("ann"), new_guest())
+    _ = (put_address(ann, saved), put_address(guest.client, entered))
+    expect reasons(shop.merge(ann, guest)) == ["added"]
+
+    remove_address(ann, ann.get("/cart").text_at("addresses.1.id"))
+    expect streets(ann) == [saved.line1]
+  })
+}
+
 test "an address that was removed in one spelling doesn't come back in the other" {
   with_shop(() => {
     (ann, guest) = (sign_up("ann"), new_guest())
