@@ -288,3 +288,9 @@ test "running a word or a number into its neighbor makes another address" (seed:
   (first, second) = spellings.different_pair(seed)
   expect_treated_as(is_same: false, first, second)
 }
+
+test "so does running letters together across a comma, a # or the step to line2" (seed: u64) {
+  set_time_limit(5m)
+  (first, second) = spellings.set_apart_pair(seed)
+  expect_treated_as(is_same: false, first, second)
+}

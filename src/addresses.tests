@@ -70,3 +70,8 @@ test "drawn pairs match just when they're the same address" (seed: u64) {
   (b, other) = spellings.different_pair(seed)
   expect not are_duplicates(b, other) and not are_duplicates(other, b) and b.key() != other.key()
 }
+
+test "letters that are set apart don't match the word that they'd spell" (seed: u64) {
+  (a, other) = spellings.set_apart_pair(seed)
+  expect not are_duplicates(a, other) and a.key() != other.key()
+}

@@ -70,6 +70,24 @@ pub fn different_pair(seed: u64) -> (Address, Address) {
   (address(first), address(second))
 }
 
+// Two addresses, of which the second runs together letters that the first sets apart.
+pub fn set_apart_pair(seed: u64) -> (Address, Address) {
+  var rng = random.new(seed)
+  var (first, second) = draw_parts(edit rng)
+  (before, after) = (draw_initials(edit rng), draw_initials(edit rng))
+
+  part = rng.below(part_count)
+  first[part] += write(edit rng, before)
+  if part == 1 and rng.below(2) == 0 {
+    first[2] = "{write(edit rng, after)} {first[2]}"
+  } else {
+    first[part] += pick(edit rng, [",", ", ", "#", " #", " # ", ", #"]) + write(edit rng, after)
+  }
+
+  second[part] += (before + after).join("")
+  (address(first), address(second))
+}
+
 // ## Many spellings at once
 // Each of two parts is "S. Park", "Spark", or "S.P.A.R.K.", which could be either. That's enough
 // for chains and rings of addresses in which only neighbors match.
