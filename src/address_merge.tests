@@ -79,6 +79,20 @@ test "an address that was removed in one spelling doesn't come back in the other
   })
 }
 
+test "removing a unit doesn't undo the removal of a street with the same letters" {
+  with_shop(() => {
+    (ann, laptop, phone) = (sign_up("ann"), new_guest(), new_guest())
+    _ = put_address(laptop.client, in_salem("100 4th Ave NE"))
+    for line1 in ["100 4th Ave N.E.", "100 4th Ave N #E"] {
+      remover = if each(true, false) { ann } else { phone.client }
+      remove_address(remover, put_address(remover, in_salem(line1)))
+    }
+
+    _ = shop.merge(ann, phone)
+    expect reasons(shop.merge(ann, laptop)) == ["stays_removed"]
+  })
+}
+
 test "entering initials another way respells the address, and its id still works" {
   with_shop(() => {
     guest = new_guest().client

@@ -63,14 +63,14 @@ pub data AddressKey is Json {
   country: Text,
 }
 
-pub fn Address.key(self) -> AddressKey { @key_by(text => join_initials(words(text), "")) }
+pub fn Address.key(self) -> AddressKey { @key_by(text => join_initials(text, "")) }
 
-// Tells "P.O. Box" from "PO Box". Saved removals are named by a hash of this, so it can't change.
+// Tells "P.O. Box" from "PO Box". Older removals are named by a hash of this, so it can't change.
 pub fn Address.spelled_key(self) -> AddressKey { @key_by(words) }
 
 // Two addresses are duplicates if their outlines match.
 pub fn Address.outline(self) -> Outline {
-  key = @key_by(text => join_initials(words(text), "."))
+  key = @key_by(text => join_initials(text, "."))
   parts = [key.recipient, key.street, key.city, key.region].map(part => part.join(" "))
   Outline("{parts.join(",")},{key.postal_code},{key.country}")
 }
@@ -78,7 +78,7 @@ pub fn Address.outline(self) -> Outline {
 fn Address.key_by(self, split: fn(Str) -> List<Text>) -> AddressKey {
   AddressKey {
     recipient: split(@recipient),
-    street: split("{@line1} {@line2}")
+    street: split("{@line1}, {@line2}")
       .map(word => copy (abbreviation(word.replace(".", "")) else word)),
     city: split(@city),
     region: split(@region),
@@ -93,11 +93,16 @@ fn words(text: Str) -> List<Text> {
   unicode.words(folded).map(word => copy word)
 }
 
-// Makes one word of each run of initials.
-fn join_initials(all: [Text], separator: Str) -> List<Text> {
+// Initials don't run past these, since "4th Ave N #E" isn't on 4th Ave NE.
+const phrase_ends = ascii_set(",#")
+
+// Returns the words, with one for each run of initials.
+fn join_initials(text: Str, separator: Str) -> List<Text> {
   var joined = List<Text>()
-  for run in all.chunks_by(word => is_initial(word)) {
-    if is_initial(run[0]) { joined.push(run.join(separator)) } else { joined.extend(run) }
+  for phrase in text.split_in(phrase_ends) {
+    for run in words(phrase).chunks_by(word => is_initial(word)) {
+      if is_initial(run[0]) { joined.push(run.join(separator)) } else { joined.extend(run) }
+    }
   }
 
   joined

@@ -169,7 +169,7 @@ fn remove_address(shopper: Editor, edit tx: Tx, id: Text) -> CartView {
   saved = carts.update(edit tx, shopper.owner(), (same, cart, now) => {
     at = error.found(cart.addresses.find_where(entered => has_id(entered.address, id)))
     gone = cart.addresses.remove(at)
-    removals.record_address(edit same, shopper.owner(), gone, now)
+    removals.record_address(edit same, shopper.owner(), gone.outline, now)
   })
 
   cart_view.show(edit tx, saved)

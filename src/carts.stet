@@ -11,6 +11,7 @@ import server/row
 import ./access
 import ./addresses { Address, AddressKey, Entered }
 import ./lines { Item, Line, LineKey, Lines, Quantity }
+import ./outlines { Outline }
 import ./products { Code }
 import ./ticks { Tick }
 import ./duplicates
@@ -32,6 +33,8 @@ pub fn address_id(key: AddressKey) -> Text { digest(json.encode(key)) }
 
 // Names an address as it was spelled.
 pub fn spelling_id(address: Address) -> Text { address_id(address.spelled_key()) }
+
+pub fn outline_id(outline: Outline) -> Text { digest(json.encode(outline)) }
 
 fn digest(text: Str) -> Text { codec.hex(sha256.sha256(text)[..16]) }
 

@@ -21,12 +21,12 @@ pub fn record(edit tx: Tx, owner: Owner, subjects: [Text], now: Tick) {
   )
 }
 
-// An address has many spellings, so its removal also has the outline that they're matched by.
-pub fn record_address(edit tx: Tx, owner: Owner, gone: Entered, now: Tick) {
+// An address has many spellings, so what's removed is the outline that they're matched by.
+pub fn record_address(edit tx: Tx, owner: Owner, gone: Outline, now: Tick) {
   tx.execute("""
     insert into {access.removals(owner)} (subject, removed, outline)
-    values ({carts.spelling_id(gone.address)}, {now}, {json.AsText(gone.outline)})
-    on conflict (owner, subject) do update set removed = excluded.removed, outline = excluded.outline
+    values ({carts.outline_id(gone)}, {now}, {json.AsText(gone)})
+    on conflict (owner, subject) do update set removed = excluded.removed
     """)
 }
 
