@@ -79,6 +79,27 @@ test "an address that was removed in one spelling doesn't come back in the other
   })
 }
 
+test "initials beside punctuation match with or without their periods" {
+  with_shop(() => {
+    ann = sign_up("ann")
+    for (plain, dotted) in [
+      ("1 Main St (PO Box 5)", "1 Main St (P.O. Box 5)"),
+      ("5 Rue J-P Timbaud", "5 Rue J.-P. Timbaud"),
+      ("AJ's Diner", "A.J.'s Diner"),
+      ("Texas A&M", "Texas A.&M."),
+      ("1 K St NW; Apt 4", "1 K St N.W.; Apt 4"),
+    ] {
+      (laptop, phone) = (new_guest(), new_guest())
+      id = put_address(ann, in_salem(plain))
+      for guest in [laptop, phone] { _ = put_address(guest.client, in_salem(dotted)) }
+      expect reasons(shop.merge(ann, laptop)) == ["combined"]
+
+      remove_address(ann, id)
+      expect reasons(shop.merge(ann, phone)) == ["stays_removed"] and streets(ann) == []
+    }
+  })
+}
+
 test "removing a unit doesn't undo the removal of a street with the same letters" {
   with_shop(() => {
     (ann, laptop, phone) = (sign_up("ann"), new_guest(), new_guest())
