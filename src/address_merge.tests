@@ -318,6 +318,12 @@ test "however initials are written, it's one address" (seed: u64) {
   expect_treated_as(is_same: true, first, second)
 }
 
+test "it's one address whatever punctuation they touch" (seed: u64) {
+  set_time_limit(5m)
+  (first, second) = spellings.punctuated_pair(seed)
+  expect_treated_as(is_same: true, first, second)
+}
+
 test "running a word or a number into its neighbor makes another address" (seed: u64) {
   set_time_limit(5m)
   (first, second) = spellings.different_pair(seed)

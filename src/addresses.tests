@@ -55,6 +55,11 @@ test is_same_street {
   "12 A St", "12A St"                        => false
   "1.2. Oak St", "12 Oak St"                 => false
   "P.O. Box 5", "POBox 5"                    => false
+  "12-A N Main St", "12-AN Main St"          => false
+  "Block A B-12", "Block AB-12"              => false
+  "1 N. A'ala St", "1 Na'ala St"             => false
+  "1 (S. Park)", "1 (Spark)"                 => false
+  "Unit A-B", "Unit AB"                      => false
 }
 
 test "initials don't run from one part of an address into the next" {
@@ -74,4 +79,9 @@ test "drawn pairs match just when they're the same address" (seed: u64) {
 test "letters that are set apart don't match the word that they'd spell" (seed: u64) {
   (a, other) = spellings.set_apart_pair(seed)
   expect not are_duplicates(a, other) and a.key() != other.key()
+}
+
+test "punctuation doesn't make an initial's period count" (seed: u64) {
+  (a, same) = spellings.punctuated_pair(seed)
+  expect are_duplicates(a, same)
 }

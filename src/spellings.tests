@@ -56,6 +56,21 @@ pub fn same_pair(seed: u64) -> (Address, Address) {
   (address(first), address(second))
 }
 
+// The same, with initials that touch punctuation, as in "(J.-P.'s)".
+pub fn punctuated_pair(seed: u64) -> (Address, Address) {
+  var rng = random.new(seed)
+  var (first, second) = draw_parts(edit rng)
+  var initials = draw_initials(edit rng)
+  for edit letter in initials[1..] { letter = pick(edit rng, ["", "", "-", "&", "/"]) + letter }
+  opening = pick(edit rng, ["", "(", "\"", "“", "'", "Attn:", "Oak/"])
+  closing = pick(edit rng, ["", ")", "\"", "”", "'", "'s", "’s", ";", "-Park"])
+
+  part = rng.below(part_count)
+  first[part] += opening + write(edit rng, initials) + closing
+  second[part] += opening + write(edit rng, initials) + closing
+  (address(first), address(second))
+}
+
 // Two addresses, of which the second runs an ordinary word or a number into its neighbor.
 pub fn different_pair(seed: u64) -> (Address, Address) {
   var rng = random.new(seed)
