@@ -36,6 +36,7 @@
 - Two addresses are duplicates if their recipient, street, city, region, postal code and country all match. Case and how accents are encoded never count, and these are the only other differences that are overlooked:
   - In the recipient, street, city and region, any run of spaces, periods, commas and # is one break between words, as is the step from `line1` to `line2`. A break at either end is ignored.
   - Initials that stand side by side match the word that they spell, so "PO", "P.O.", "P. O." and "P O" all match, as do "SW A St" and "S.W. A St". An initial is a word of one letter, with any accents. A digit, a Chinese character or a Korean syllable isn't one.
+  - An initial may touch other punctuation, and a break just before such punctuation is overlooked. So "(P.O.)" matches "(PO)", "J.-P." matches "J-P", and "A.J.'s" matches "AJ's". Neither applies to a word with a digit, such as "12-A", or a name with an apostrophe, such as "O'Neil".
   - A comma, a # or the step to `line2` ends a run of initials, so "Ave N #E" isn't "Ave NE".
   - Every other break has to be in both addresses. "S. Park" isn't "Spark", "1.5" isn't "15", and "12 A" isn't "12A".
   - In the street, Apartment, Avenue, Boulevard, Court, Drive, Lane, Road, Street and Suite count as Apt, Ave, Blvd, Ct, Dr, Ln, Rd, St and Ste. That comes before matching, and also applies to a whole run of initials that spells one, such as "D.R.I.V.E."
@@ -43,7 +44,7 @@
 - A cart shows an address as it was last entered, even an older cart that holds two spellings. A merge keeps the saved spelling, unless that fits more of the two carts' addresses than the guest's does.
 - If a spelling fits several different addresses in a cart, as "S.P.A.R.K." fits "S. Park" and "Spark", it's taken for the one that was entered last, in that one's spelling. The others stay.
 - A removal takes only the spellings that it matches. So if "Spark" was removed last, a saved "S.P.A.R.K." stays removed, and the guest's "S. Park" is added.
-- An address keeps its id when it's respelled, unless its initials stand beside others, as in "SW A", "S.W. A" and "S.W., A".
+- An address keeps its id when it's respelled, unless its initials stand beside others or touch punctuation, as in "S.W. A" or "J.-P."
 - A removal that was saved before initials were matched holds against the spelling that was removed. Only a hash of it was kept, so the other spelling alone doesn't find it.
 - A product has one price, and sellers aren't checked.
 - A product's kind can't change, and products and coupons aren't deleted.

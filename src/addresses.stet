@@ -63,15 +63,17 @@ pub data AddressKey is Json {
   country: Text,
 }
 
-pub fn Address.key(self) -> AddressKey { @key_by(text => join_initials(text, "")) }
+pub fn Address.key(self) -> AddressKey {
+  @key_by(text => phrases(text).flat_map(phrase => join_initials(phrase, "")))
+}
 
 // Tells "P.O. Box" from "PO Box". Older removals are named by a hash of this, so it can't change.
 pub fn Address.spelled_key(self) -> AddressKey { @key_by(words) }
 
 // Two addresses are duplicates if their outlines match.
 pub fn Address.outline(self) -> Outline {
-  key = @key_by(text => join_initials(text, "."))
-  parts = [key.recipient, key.street, key.city, key.region].map(part => part.join(" "))
+  key = @key_by(words_and_breaks)
+  parts = [key.recipient, key.street, key.city, key.region].map(part => part.join(""))
   Outline("{parts.join(",")},{key.postal_code},{key.country}")
 }
 
@@ -93,19 +95,49 @@ fn words(text: Str) -> List<Text> {
   unicode.words(folded).map(word => copy word)
 }
 
-// Initials don't run past these, since "4th Ave N #E" isn't on 4th Ave NE.
 const phrase_ends = ascii_set(",#")
 
-// Returns the words, with one for each run of initials.
-fn join_initials(text: Str, separator: Str) -> List<Text> {
+// Initials don't run from one of these into the next, since "4th Ave N #E" isn't on 4th Ave NE.
+fn phrases(text: Str) -> List<List<Text>> { text.split_in(phrase_ends).map(words) }
+
+// Makes one word of each run of initials.
+fn join_initials(all: [Text], separator: Str) -> List<Text> {
   var joined = List<Text>()
-  for phrase in text.split_in(phrase_ends) {
-    for run in words(phrase).chunks_by(word => is_initial(word)) {
-      if is_initial(run[0]) { joined.push(run.join(separator)) } else { joined.extend(run) }
-    }
+  for run in all.chunks_by(word => is_initial(word)) {
+    if is_initial(run[0]) { joined.push(run.join(separator)) } else { joined.extend(run) }
   }
 
   joined
+}
+
+// Between each two words is "." if another spelling may leave that break out, and otherwise " ".
+fn words_and_breaks(text: Str) -> List<Text> {
+  var written = List<Text>()
+  for phrase in phrases(text) {
+    var follows_initial = false
+    for word in join_initials(phrase, ".") {
+      pieces = split_at_punctuation(word)
+      starts_with_punctuation = pieces[0].is_empty()
+      is_optional = starts_with_punctuation or (follows_initial and is_initial(pieces[0]))
+      follows_initial = is_initial(pieces[pieces.size - 1])
+
+      if not written.is_empty() {
+        written.push(if is_optional { "." } else { " " })
+      }
+
+      written.push(word)
+    }
+  }
+
+  written
+}
+
+// Finds the initials in "(P" or "J-P". There are none in "12-A" or "O'Neil", so those stay whole.
+fn split_at_punctuation(word: Str) -> List<Str> {
+  pieces = unicode.split_where(word, unicode.is_punctuation_or_symbol)
+  has_apostrophe = word.contains("'") or word.contains("’")
+  is_name = has_apostrophe and pieces.any(piece => not piece.is_empty() and not is_initial(piece))
+  if is_name or word.chars.any(unicode.is_digit) { [word] } else { pieces }
 }
 
 // A Chinese character or a Korean syllable is a whole word or number.

@@ -49,6 +49,8 @@ test is_same_street {
   "9 NE M.L.K. Blvd", "9 N.E. MLK Boulevard" => true
   "P O Box 5", "po box 5"                    => true
   "1 D.R.I.V.E. Plaza", "1 DRIVE Plaza"      => true
+  "Attn:İo.-Park", "Attn:İo-Park"            => true
+  "Level -1", "Level-1"                      => false
   "100 S. Oak St", "100 Soak St"             => false
   "100 E. La Palma", "100 Ela Palma"         => false
   "100 W E St", "100 West"                   => false

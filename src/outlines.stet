@@ -12,7 +12,7 @@ import sha256
 pub data Outline { characters: Text, word_breaks: BitSet, all_breaks: BitSet }
 pub Outline is Json { is_saved = true }
 
-// `text` has a period between two initials, and a space at any other break, as in "p.o box 5".
+// `text` has a period at a break that may be left out, and a space at any other, as in "p.o box 5".
 pub fn Outline.new(text: Str) -> Outline {
   claim result.matches(result)
 
@@ -25,7 +25,7 @@ pub fn Outline.new(text: Str) -> Outline {
   Outline { characters: codec.hex(sha256.sha256(characters)), word_breaks, all_breaks }
 }
 
-// Only a break between two initials may be missing from the other spelling.
+// Each spelling has all the breaks that the other can't do without.
 pub fn Outline.matches(self, other: Outline) -> Bool {
   @characters == other.characters
     and other.all_breaks.has_all(@word_breaks)
