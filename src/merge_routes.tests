@@ -103,6 +103,22 @@ test "a removal on one device holds against another's guest cart, whichever is m
   })
 }
 
+test "an item that was added again isn't taken for removed, though a limit has since left it out" {
+  with_shop(() => {
+    (ann, laptop, phone, tablet) = (sign_up("ann"), new_guest(), new_guest(), new_guest())
+    _ = put_line(laptop.client, "console", 1)
+    add_and_remove_console(if each(true, false) { ann } else { tablet.client })
+    _ = put_line(if each(true, false) { ann } else { phone.client }, "console", 1)
+
+    shop.limit_consoles(0)
+    expect shop.reasons(merge(ann, phone)) == ["limited"]
+    shop.limit_consoles(2)
+    _ = merge(ann, tablet)
+    expect shop.reasons(merge(ann, laptop)) == ["added"]
+    expect messages(merge(ann, new_guest())) == [] and contents(ann) == ["1 console"]
+  })
+}
+
 test "the shopper and support agents read the same explanation later, and nobody else does" {
   with_shop(() => {
     (ann, guest, sue) = (sign_up("ann"), new_guest(), shop.hire("sue", "support"))
@@ -168,6 +184,19 @@ test "the saved cart's coupon wins a tie" {
     (ann, guest) = (sign_up("ann"), new_guest())
     _ = (put_line(ann, "mug", 1), enter_coupon(guest.client, "a"), enter_coupon(ann, "b"))
     expect merge(ann, guest).json_at("cart.coupons") == `[{"code":"B","is_applied":true}]`
+  })
+}
+
+test "a coupon that was entered again isn't taken for removed, though it has since lost to another" {
+  with_shop(() => {
+    shop.offer([("five", shop.five_off), ("fifth", shop.fifth_off)])
+    (ann, laptop, phone) = (sign_up("ann"), new_guest(), new_guest())
+    _ = (put_line(laptop.client, "console", 1), enter_coupon(laptop.client, "fifth"))
+    _ = (enter_coupon(ann, "fifth"), ann.delete("/cart/coupons/fifth"), enter_coupon(ann, "fifth"))
+    _ = (put_line(phone.client, "mug", 1), enter_coupon(phone.client, "five"))
+
+    expect merge(ann, phone).int_at("cart.discount_cents") == 500
+    expect merge(ann, laptop).int_at("cart.discount_cents") == 8200
   })
 }
 
