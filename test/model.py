@@ -98,6 +98,7 @@ def origin(thing, saved, guest):
 class Device:
     def __init__(self, token):
         self.token, self.cart, self.removals, self.ids = token, {}, [], {}
+        self.additions = []  # Like `removals`, each thing and its time, whatever has become of it.
         self.coupons = {}  # When each code was last entered.
         self.addresses = {}  # For each place, when it was last entered, its spelling and its id.
 
@@ -137,7 +138,7 @@ class Device:
         fits = wanted <= min(allowed, room_on_item(self.cart, line))
         assert send("PUT", "/cart/lines", self.token, body)[0] == (200 if fits else 409)
         if fits and wanted > quantity(self.cart, line):
-            self.cart[line] = (wanted, next(clock))
+            self.cart[line] = (wanted, self.add(line))
         elif fits:
             for other in self.with_add_ons(line):
                 self.cart[other] = (min(wanted, self.cart[other][0]), self.cart[other][1])
@@ -177,7 +178,7 @@ class Device:
             status = 422 if has_expired(code) else 409 if clash else 200
             assert send("PUT", path, self.token)[0] == status
             if status == 200:
-                self.coupons[code] = next(clock)
+                self.coupons[code] = self.add(code)
 
     def edit_addresses(self):
         place = rng.randrange(len(PLACES))
@@ -187,13 +188,19 @@ class Device:
         else:
             address = {"recipient": "Ann Lee", "line1": rng.choice(PLACES[place]), "city": "Salem", "country": "US"}
             shown = send("PUT", "/cart/addresses", self.token, address)[1]["addresses"][-1]
-            self.addresses[place] = (next(clock), address["line1"], shown["id"])
+            self.addresses[place] = (self.add(place), address["line1"], shown["id"])
 
     def act(self):
         rng.choice([self.edit_lines, self.edit_lines, self.edit_coupons, self.edit_addresses])()
         self.check()
 
-    def has_removed(self, thing, since):
+    def add(self, thing):
+        now = next(clock)
+        self.additions.append((thing, now))
+        return now
+
+    def removed_last(self, thing):
+        since = max(at for added, at in self.additions if added == thing)
         return any(gone == thing and at > since for gone, at in self.removals)
 
     def merge_lines(self, guest):
@@ -203,7 +210,7 @@ class Device:
             had = quantity(saved, line), quantity(guest.cart, line)
             items = room_on_item(self.cart, line)
             bounds = {
-                "stays_removed": 0 if self.has_removed(line, added[line]) else math.inf,
+                "stays_removed": 0 if self.removed_last(line) else math.inf,
                 origin(line, saved, guest.cart): max(had),
                 "fewer_items" if items else "item_gone": items,
                 "limited": room_in_limit(self.cart, line),
@@ -217,7 +224,7 @@ class Device:
         saved = self.coupons
         codes = sorted(saved | guest.coupons, key=lambda code: (code not in saved, code))
         added = {code: max(saved.get(code, 0), guest.coupons.get(code, 0)) for code in codes}
-        wanted = [code for code in codes if not self.has_removed(code, added[code])]
+        wanted = [code for code in codes if not self.removed_last(code)]
         self.coupons = {code: added[code] for code in best(wanted, self.subtotal())}
         for code in codes:
             why_not = "stays_removed" if code not in wanted else "expired" if has_expired(code) else "not_combinable"
@@ -227,13 +234,14 @@ class Device:
         saved, self.addresses = self.addresses, {}
         for place, (_, spelling, id) in (guest.addresses | saved).items():
             added = max(cart[place][0] for cart in (saved, guest.addresses) if place in cart)
-            if self.has_removed(place, added):
+            if self.removed_last(place):
                 yield "address", "stays_removed", id
             else:
                 self.addresses[place] = (added, spelling, id)
                 yield "address", origin(place, saved, guest.addresses), id
 
     def merge(self, guest):
+        self.additions += guest.additions
         self.removals += guest.removals
         outcomes = [*self.merge_lines(guest), *self.merge_coupons(guest), *self.merge_addresses(guest)]
         expected = [change for change in outcomes if change[1] != "kept"]
