@@ -26,7 +26,7 @@
 - Raising a quantity is adding, and lowering it isn't.
 - Different add-ons on one item are all kept, and any add-on fits any item.
 - Lowering an item lowers its add-ons. Removing it also counts as removing the add-ons that it had in that cart, so they don't come back when the item is added again.
-- A guest's removals pass to the account, and hold against guest carts that are merged later. What a merge leaves out doesn't count as removed by the shopper.
+- A guest's removals pass to the account, and hold against guest carts that are merged later. What a merge leaves out doesn't count as removed by the shopper, even if they had once removed it and put it back. So another guest cart can still bring it.
 - A merge uses up the guest cart, and its token then gets 401. A repeat replies with the first explanation and the cart as it is now. Another account gets 404.
 - An explanation doesn't list what only the saved cart had and the merge left alone. It's kept for good, as it was given.
 - Support finds a shopper by the name that they sign in with, in any case. That may be an email address, and nothing checks that it's theirs.

@@ -156,11 +156,19 @@ Removals is tables.OfMember {
   member_column = "owner"
 }
 
+pub type LeftOut {}
+
+LeftOut is tables.OfMember {
+  name = "left_out"
+  member_column = "owner"
+}
+
 pub fn cart(owner: Owner) -> sql.Writable<Carts> { Carts.writable(owner) }
 pub fn cart_lines(owner: Owner) -> sql.Writable<CartLines> { CartLines.writable(owner) }
 pub fn cart_coupons(owner: Owner) -> sql.Writable<CartCoupons> { CartCoupons.writable(owner) }
 pub fn cart_addresses(owner: Owner) -> sql.Writable<CartAddresses> { CartAddresses.writable(owner) }
 pub fn removals(owner: Owner) -> sql.Writable<Removals> { Removals.writable(owner) }
+pub fn left_out(account: Owner) -> sql.Writable<LeftOut> { LeftOut.writable(account) }
 
 // ## Guests
 // A guest is no more than a cart and the token that opens it.

@@ -121,5 +121,15 @@ pub Migrations is db.Schema {
           on removal (owner, (outline ->> 'characters')) where outline is not null
         """,
     ),
+    db.step(
+      "create_left_out",
+      """
+        create table left_out (
+          owner text not null references cart on delete cascade,
+          subject text not null,
+          added bigint not null,
+          primary key (owner, subject))
+        """,
+    ).ignorable(),
   ]
 }

@@ -97,6 +97,8 @@ fn take_in(edit tx: Tx, account: Owner, saved: Cart, token_hash: [u8; 32]) -> (C
   (cart, explained) = combine(edit tx, account, saved, guest_cart)
 
   carts.save(edit tx, account, saved, cart)
+  removals.record_left_out(edit tx, account, saved, cart)
+  removals.record_left_out(edit tx, account, guest_cart, cart)
   tx.must_change("delete from {access.cart(guest)}")
   (cart, explained)
 }

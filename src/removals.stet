@@ -6,7 +6,7 @@ import server/auth { Owner }
 import server/db { Tx }
 import ./access
 import ./addresses { Entered }
-import ./carts
+import ./carts { Cart }
 import ./outlines { Outline }
 import ./ticks { Tick }
 
@@ -41,7 +41,25 @@ pub fn inherit(edit tx: Tx, account: Owner, guest: Owner) {
     """)
 }
 
-// Returns when each of `keys` was last removed, for those that ever were.
+data Addition is Row { subject: Text, added: Tick }
+
+// A cart knows when something was added only while it holds it. This keeps that time for what a
+// merge left out of `held`, so that an earlier removal isn't taken for the shopper's last word.
+pub fn record_left_out(edit tx: Tx, account: Owner, held: Cart, merged: Cart) {
+  lines = held.lines.by_key
+    .filter((key, _) => not merged.lines.by_key.has(key))
+    .map((key, line) => Addition { subject: carts.line_id(key), added: line.added })
+  coupons = held.coupons
+    .filter((code, _) => not merged.coupons.has(code))
+    .map((code, added) => Addition { subject: carts.coupon_id(code), added })
+  _ = tx.insert_all(
+    access.left_out(account),
+    lines + coupons,
+    on_conflict: "(owner, subject) do update set added = greatest(left_out.added, excluded.added)",
+  )
+}
+
+// Returns when each of `keys` was last removed, unless it has since been added again and left out.
 pub fn find<K: Key + Copy + Owned>(
   edit tx: Tx,
   owner: Owner,
@@ -49,9 +67,12 @@ pub fn find<K: Key + Copy + Owned>(
   subject_of: fn(K) -> Text,
 ) -> Map<K, Tick> {
   by_subject = Map.of(keys, key => (subject_of(key), copy key))
-  found = tx.all<Removal>(
-    "select subject, removed from {access.removals(owner)} where subject = any({by_subject.keys()})"
-  )
+  found = tx.all<Removal>("""
+    select subject, removed from {access.removals(owner)}
+    where subject = any({by_subject.keys()}) and not exists (
+      select 1 from {access.left_out(owner)}
+      where left_out.subject = removal.subject and left_out.added > removal.removed)
+    """)
   Map.of(found, removal => (copy by_subject[removal.subject], removal.removed))
 }
 
