@@ -145,6 +145,11 @@ fn add_coupon(shopper: Editor, edit tx: Tx, code: Code) -> CartView {
 }
 
 fn remove_coupon(shopper: Editor, edit tx: Tx, code: Code) -> CartView {
+  claim if succeeds { removals.record returned _ }
+  claim before removals.record(_, owner, subjects, _) {
+    owner.id == shopper.owner().id and subjects == [carts.coupon_id(code.upper_ascii())]
+  }
+
   entered = code.upper_ascii()
   saved = carts.update(edit tx, shopper.owner(), (same, cart, now) => {
     _ = error.found(cart.coupons.swap_remove(entered))

@@ -56,6 +56,9 @@ pub fn update(
   owner: Owner,
   change: fn(edit Tx, edit Cart, Tick) fails error.Error,
 ) -> Cart {
+  // It never starts from a cart that another device may still change.
+  claim before load(_, loaded) { lock(_, loaded) returned _ }
+
   lock(edit tx, owner)
   now = row.required(tx.execute_one<Tick>("select nextval('tick')"))
   before = load(edit tx, owner)

@@ -59,6 +59,11 @@ pub fn best(offered: [Coupon], subtotal: Subtotal) -> List<Coupon> {
 
   claim result.is_empty() == offered.is_empty()
 
+  // No coupon counts twice.
+  claim every coupon in result {
+    result.count(other => other == coupon) <= offered.count(other => other == coupon)
+  }
+
   // One is left out only if it can't be combined with those that are chosen.
   claim every coupon in offered { result.has(coupon) or coupon.clashes_with(result) }
 

@@ -26,6 +26,11 @@ pub data Outcome { merge: Merge, cart: Cart, is_repeat: Bool }
 
 // The account's cart is always locked before the guest's, so two merges can't deadlock.
 pub fn merge(edit tx: Tx, account: Owner, guest_token: Str) -> Outcome {
+  claim before carts.load(_, owner) {
+    carts.lock(_, owner) returned _
+      or (last access.lock_guest returned some(guest) and guest.id == owner.id)
+  }
+
   // It looks for an earlier merge of this guest cart, once it has the account's lock.
   claim before find_earlier(_, owner, hash) {
     owner.id == account.id
@@ -54,6 +59,15 @@ pub fn merge(edit tx: Tx, account: Owner, guest_token: Str) -> Outcome {
   // Any other merge is recorded under the account and hash that a repeat will look for.
   claim if succeeds {
     after take_in(_, _, _, _) returned _ { record returned _ }
+  }
+
+  // It's recorded with the whole explanation, and replies with that record and the merged cart.
+  claim before record(_, _, _, kept) { last take_in returned taken and identical(kept, taken.1) }
+  claim if succeeds and not result.is_repeat {
+    last take_in returned taken
+      and last record returned recorded
+      and identical(result.cart, taken.0)
+      and identical(result.merge, recorded)
   }
 
   token_hash = sha256.sha256(guest_token)
