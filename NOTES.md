@@ -1,10 +1,12 @@
 # Notes
 
 ## Open questions
-- **Is a lone letter always an initial?** Here it is, since "N E St" has to go on matching "N.E. St", and periods mustn't matter. So North E Street, if it's written "N E St", matches "NE St".
+- **Is a lone letter always an initial?** Here it is, so that "P O Box" matches "PO Box". So North E Street, written "N E St", matches "NE St", against rule 10. Asking for periods would keep both pairs apart. Either way "Ave N #E" matches "Ave N.E.", since addresses that matched before initials did have to go on matching.
 - **Should respelling an address be able to change its street?** A shopper who enters "S. Park", then "S.P.A.R.K.", then "Spark" in one cart is left with "Spark", since each respells the one before. Keeping the plainer spelling would prevent that, but a cart then wouldn't always show an address as it was last entered.
-- **Which gives way when rules 8 and 10 clash?** Every saved address can fit several of the guest's, and the other way round. Here rule 8 holds: each is kept in a spelling that fits it, even if that also fits another.
-- **May shoppers tell how many merges there have been?** Here they can, since merges are numbered by one counter.
+- **Which gives way when rules 8 and 10 clash?** Every saved address can fit several of the guest's, and the other way round. Here rule 8 holds: each is kept in a spelling that fits it, even if that also fits another. For a letter that's joined to a number, rule 10 holds: "12-A N Main" isn't "12-AN Main", so "12-M.G. Road" isn't "12-MG Road" either.
+- **Should initials that spell a word such as Lane be abbreviated?** Here a whole run is, so "D.R.I.V.E." matches "DRIVE", but "L.A. N.E." matches "Ln" and not "LA NE". Leaving initials alone would mend the second and break the first.
+- **May old removals be forgotten, or an account's be capped?** Here all are kept, for rules 4 and 9, and merging guest carts gets round the limit on changes. Someone who removes 100,000 look-alike addresses makes each of their merges take half a second, which slows other shoppers. At 500,000 their own merges fail.
+- **May shoppers tell how many merges there have been?** Here they can, since merges are numbered by one counter. Random ids would hide that, but would change the API.
 
 ## Rules that must always hold
 1. A line that's in both of my carts gets the larger quantity, never the sum. I lose nothing unless another rule takes it.
@@ -33,7 +35,7 @@
 - An exclusive coupon can't be combined with any other, and all the rest can be. The coupons that save most on the merged cart win, and the saved cart's win a tie. After that, the first code in alphabetical order does. Codes ignore case.
 - A coupon is worth its percentage of the whole subtotal, rounded down, plus its cents. Under its minimum spend it's worth nothing, but can stay in the cart.
 - Entering a coupon that can't be combined is refused. If a cart's coupons expire or are made exclusive later, the best allowed choice has `is_applied`.
-- Two addresses are duplicates if their recipient, street, city, region, postal code and country all match. Case and how accents are encoded never count, and these are the only other differences that are overlooked:
+- Two addresses are duplicates if their recipient, street, city, region, postal code and country all match. Case doesn't count, apart from the Turkish İ and ı, and nor does how accents are encoded. These are the only other differences that are overlooked:
   - In the recipient, street, city and region, any run of spaces, periods, commas and # is one break between words, as is the step from `line1` to `line2`. A break at either end is ignored.
   - Initials that stand side by side match the word that they spell, so "PO", "P.O.", "P. O." and "P O" all match, as do "SW A St" and "S.W. A St". An initial is a word of one letter, with any accents. A digit, a Chinese character or a Korean syllable isn't one.
   - An initial may touch other punctuation, and a break just before such punctuation is overlooked. So "(P.O.)" matches "(PO)", "J.-P." matches "J-P", and "A.J.'s" matches "AJ's". Neither applies to a word with a digit, such as "12-A", or a name with an apostrophe, such as "O'Neil".
