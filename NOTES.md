@@ -1,12 +1,7 @@
 # Notes
 
 ## Open questions
-- **Is a lone letter always an initial?** Here it is, so that "P O Box" matches "PO Box". So North E Street, written "N E St", matches "NE St", against rule 10. Asking for periods would keep both pairs apart. Either way "Ave N #E" matches "Ave N.E.", since addresses that matched before initials did have to go on matching.
-- **Should respelling an address be able to change its street?** A shopper who enters "S. Park", then "S.P.A.R.K.", then "Spark" in one cart is left with "Spark", since each respells the one before. Keeping the plainer spelling would prevent that, but a cart then wouldn't always show an address as it was last entered.
-- **Which gives way when rules 8 and 10 clash?** Every saved address can fit several of the guest's, and the other way round. Here rule 8 holds: each is kept in a spelling that fits it, even if that also fits another. For a letter that's joined to a number, rule 10 holds: "12-A N Main" isn't "12-AN Main", so "12-M.G. Road" isn't "12-MG Road" either.
-- **Should initials that spell a word such as Lane be abbreviated?** Here a whole run is, so "D.R.I.V.E." matches "DRIVE", but "L.A. N.E." matches "Ln" and not "LA NE". Leaving initials alone would mend the second and break the first.
-- **May old removals be forgotten, or an account's be capped?** Here all are kept, for rules 4 and 9, and merging guest carts gets round the limit on changes. Someone who removes 100,000 look-alike addresses makes each of their merges take half a second, which slows other shoppers. At 500,000 their own merges fail.
-- **May shoppers tell how many merges there have been?** Here they can, since merges are numbered by one counter. Random ids would hide that, but would change the API.
+None.
 
 ## Rules that must always hold
 1. A line that's in both of my carts gets the larger quantity, never the sum. I lose nothing unless another rule takes it.
@@ -16,9 +11,9 @@
 5. I never have an add-on without the item it belongs to, or more add-ons than items.
 6. A merge never leaves me with coupons that can't be combined, and keeps the ones that save me most.
 7. Every change is explained. Only I see my cart, and only I and support agents see the explanation.
-8. Writing initials with or without periods never gives me a second copy of an address.
-9. An address that I removed after I last entered it stays removed, in either spelling.
-10. Different house numbers or street names are never folded together.
+8. Writing initials with or without periods never gives me a second copy of an address, unless they're joined to a number or spell a word that's abbreviated, such as Lane.
+9. An address that I removed after I last entered it stays removed, in every spelling that matches the one I removed.
+10. Different house numbers or street names are never folded together, unless they can be read as the same initials. A lone letter is always an initial, and a spelling that fits two streets may be taken for either, even as I respell one address several times.
 
 ## Other rules
 - Personalizations match apart from spaces at the ends and how accents are encoded. Case counts.
