@@ -1,7 +1,7 @@
 # Notes
 
 ## Open questions
-None.
+- **Should an adding that an earlier merge left out count as choosing that add-on later?** Here it doesn't: a merge orders lines by the times in its two carts, as it always has for limits. Say that I add W2 on my laptop, W3 on my phone, and W2 again in my account, where a merge leaves it out. If the laptop's and the phone's carts are merged after that, W3 replaces W2. Counting it would also change which line gets a limit.
 
 ## Rules that must always hold
 1. A line that's in both of my carts gets the larger quantity, never the sum. I lose nothing unless another rule takes it.
@@ -14,6 +14,8 @@ None.
 8. Writing initials with or without periods never gives me a second copy of an address, unless they're joined to a number or spell a word that's abbreviated, such as Lane.
 9. An address that I removed after I last entered it stays removed, in every spelling that matches the one I removed.
 10. Different house numbers or street names are never folded together, unless they can be read as the same initials. A lone letter is always an initial, and a spelling that fits two streets may be taken for either, even as I respell one address several times.
+11. After a merge, every add-on fits its item, and no group outnumbers its item. No edit breaks that in a cart that kept it.
+12. A merge takes an add-on away for an alternative only if alternatives that I added later cover all of the item's other units in the merged cart. It never takes both warranties because I chose two.
 
 ## Other rules
 - Personalizations match apart from spaces at the ends and how accents are encoded. Case counts.
@@ -21,8 +23,15 @@ None.
 - When lines compete for a limit, the one that was added last is served first. A merge also cuts saved lines that are over a limit which has been lowered.
 - An edit that would raise a product past its limit is refused. A cart that a lowered limit has left over says `is_over_limit`, and can be lowered. A limit of 0 takes a product off sale.
 - Raising a quantity is adding, and lowering it isn't.
-- Different add-ons on one item are all kept, and any add-on fits any item.
-- Lowering an item lowers its add-ons. Removing it also counts as removing the add-ons that it had in that cart, so they don't come back when the item is added again.
+- An add-on with `fits` fits only items of those categories, so never one that has no category. One without fits any item.
+- Add-ons of one group are alternatives. On one item's line, their units together may not outnumber the item's, whatever their sellers and personalizations. Other add-ons on one item are all kept.
+- Adding or raising a line is refused by the first of these that applies: `more_add_ons_than_items`, `over_limit`, `cart_full`, `does_not_fit` and `group_full`. Lowering it, or setting it as it is, is always allowed.
+- With `replace`, the group's other lines on that item are cut as far as needed, the earliest added first, even if the quantity isn't raised. The purchase limit and the cart's size are judged after the cuts. A refused edit cuts nothing.
+- Lowering an item lowers each of its add-ons to the new quantity, and then cuts each group to it, the earliest added first. Raising an item, or setting it as it is, cuts nothing.
+- An add-on that an edit cuts to nothing counts as removed by the shopper.
+- Changing a product changes no cart. Its lines say `is_unfit` or `is_over_group`, and are still charged for. An unfit line counts toward its group until it's removed or a merge leaves it out.
+- A merge applies the terms of that moment to both carts' lines. It serves add-ons one at a time, the one added last first. Each starts from its larger quantity, and is cut by a removal, by its item's units, by not fitting, by what its group has left and by what its limit has left, in that order. It uses up only what it finally gets, and its reason is the last cut that lowered it.
+- Removing an item also counts as removing the add-ons that it had in that cart, so they don't come back when the item is added again.
 - A guest's removals pass to the account, and hold against guest carts that are merged later. What a merge leaves out doesn't count as removed by the shopper, even if they had once removed it and put it back. So another guest cart can still bring it.
 - A merge uses up the guest cart, and its token then gets 401. A repeat replies with the first explanation and the cart as it is now. Another account gets 404.
 - An explanation doesn't list what only the saved cart had and the merge left alone. It's kept for good, as it was given.
@@ -44,6 +53,7 @@ None.
 - An address keeps its id when it's respelled, unless its initials stand beside others or touch punctuation, as in "S.W. A" or "J.-P."
 - A removal that was saved before initials were matched holds against the spelling that was removed. Only a hash of it was kept, so the other spelling alone doesn't find it.
 - A product has one price, and sellers aren't checked.
+- Groups and categories are written like product ids, and case counts. Leaving one of a product's optional fields out, or sending null, clears it. A field that doesn't suit the `kind` that's sent gets `wrong_kind`, before that kind is compared with the stored one.
 - A product's kind can't change, and products and coupons aren't deleted.
 - A cart holds 500 lines of up to 9,999 units, 100 coupons and 100 addresses. A text has up to 200 characters, and a price up to a billion cents. A merge that wouldn't fit gets 409 `cart_full`, and changes neither cart.
 - On each server, a cart may make 2,000 changes at once and 5,000 more a day, and one IP address may open 3,600 guest carts at once and as many more an hour. Others get 429.
