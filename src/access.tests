@@ -12,7 +12,11 @@ fn set_up_shopper(name: Str) -> Customer {
   admin = shop.sign_in("admin")
   _ = admin.put(
     "/products/wrap",
-    `{"name":"Gift wrap","kind":"add_on","price_cents":300,"purchase_limit":9}`,
+    `{"name":"Gift wrap","kind":"add_on","price_cents":300,"purchase_limit":9,"group":"wraps","fits":["gifts"]}`,
+  )
+  _ = admin.put(
+    "/products/vase",
+    `{"name":"Vase","kind":"item","price_cents":2000,"category":"gifts"}`,
   )
 
   (shopper, merged, browsing) =

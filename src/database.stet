@@ -131,5 +131,14 @@ pub Migrations is db.Schema {
           primary key (owner, subject))
         """,
     ).ignorable(),
+    db.step(
+      "add_product_terms",
+      """
+        alter table product
+          add category text check (category is null or kind = 'item'),
+          add add_on_group text check (add_on_group is null or kind = 'add_on'),
+          add fits text[] check (fits is null or kind = 'add_on')
+        """,
+    ),
   ]
 }

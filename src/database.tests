@@ -23,6 +23,16 @@ test "the database refuses to delete an item and leave its add-on" {
   })
 }
 
+test "products that were stored before they had terms have none" {
+  shop.with_shop_from(Migrations.steps[..15], () => {
+    ann = sign_up("ann")
+    expect ann.get("/products/warranty").body
+      == `{"id":"warranty","name":"Warranty","kind":"add_on","price_cents":3000}`
+    expect put_add_on(ann, "warranty", 1, put_line(ann, "mug", 1).text_at("lines.0.id")).status()
+      == 200
+  })
+}
+
 test "the database refuses a second merge of one guest cart" {
   with_shop(() => with db.Pool = db.new_pool(), db.Db = test_db.of_scene() {
     for name in ["ann", "bo"] { _ = shop.merge(sign_up(name), new_guest()) }

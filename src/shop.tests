@@ -21,10 +21,13 @@ const catalog: Sql = """
     ('warranty', 'Warranty', 'add_on', 3000, null)
   """
 
-pub fn with_shop(scene: fn()) {
+pub fn with_shop(scene: fn()) { with_shop_from(database.Migrations.steps, scene) }
+
+// The catalog is stored after the migrations `applied`, and the server runs the rest.
+pub fn with_shop_from(applied: [db.Step], scene: fn()) {
   test_db.run(
     main.main,
-    database.Migrations.steps,
+    applied,
     settings: ["ADMIN_NAME=admin", "ADMIN_PASSWORD=admin's long password"],
     inserts: [catalog],
     scene,
@@ -62,6 +65,28 @@ pub fn limit_consoles(limit: Int) {
       .put("/products/console", body.put("purchase_limit", limit).finish())
       .status()
     == 200
+}
+
+// `terms` has any further fields, such as `"group":"warranty"`.
+pub fn set_product(id: Str, kind: Str, price_cents: Int, terms: [Str] = []) -> Reply {
+  fields = "\"name\":\"{id}\",\"kind\":\"{kind}\",\"price_cents\":{price_cents}"
+  sign_in("admin").put("/products/{id}", "\{{fields}{terms.map(term => ",{term}").join("")}}")
+}
+
+pub const in_tvs: Str = `"category":"tv"`
+pub const for_tvs: Str = `"fits":["tv"]`
+pub const a_warranty: Str = `"group":"warranty"`
+
+// W2 and W3 are alternative warranties, which fit the TV and not the Mug.
+pub fn with_tv_shop(scene: fn()) {
+  with_shop(() => {
+    expect set_product("TV", "item", 50000, [in_tvs]).status() == 200
+    expect set_product("Mug", "item", 900).status() == 200
+    expect set_product("W2", "add_on", 5900, [a_warranty, for_tvs]).status() == 200
+    expect set_product("W3", "add_on", 8900, [a_warranty, for_tvs]).status() == 200
+    expect set_product("Wrap", "add_on", 500).status() == 200
+    scene()
+  })
 }
 
 pub fn put_line(
