@@ -12,7 +12,7 @@ fn set_up_shopper(name: Str) -> Customer {
   admin = shop.sign_in("admin")
   _ = admin.put(
     "/products/wrap",
-    `{"name":"Gift wrap","kind":"add_on","price_cents":300,"purchase_limit":9,"group":"wraps","fits":["gifts"]}`,
+    `{"name":"Gift wrap","kind":"add_on","price_cents":300,"purchase_limit":9,"group":"wraps","fits":["gifts","toys"]}`,
   )
   _ = admin.put(
     "/products/vase",

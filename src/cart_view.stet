@@ -24,7 +24,11 @@ pub data LineView {
   add_on_to: Text?,
   quantity: Int,
   price_cents: Int,
-  is_over_limit: Bool,  // A merchandiser can lower a limit after a cart is filled.
+
+  // A merchandiser can change a product's terms after a cart is filled.
+  is_over_limit: Bool,
+  is_unfit: Bool,
+  is_over_group: Bool,
 }
 
 // A coupon can expire or be made exclusive while it's in a cart, so not all of them may count.
@@ -34,6 +38,7 @@ pub data AddressView { id: Text, address: Address }
 
 pub fn show(edit tx: Tx, cart: Cart) -> CartView {
   known = catalog.load(edit tx, [cart])
+  terms = known.add_on_terms()
   subtotal_cents = known.subtotal_cents(cart.lines)
   (held, now) = (known.terms_of(cart.coupons), Clock.now())
   applied = coupons.best(held.filter(coupon => not coupon.has_expired(now)), subtotal_cents)
@@ -52,6 +57,8 @@ pub fn show(edit tx: Tx, cart: Cart) -> CartView {
         price_cents: product.price_cents,
         is_over_limit: product.purchase_limit is some(limit)
           and cart.lines.units_of(product.id) > limit,
+        is_unfit: terms.is_unfit(key),
+        is_over_group: terms.is_over_group(cart.lines, key),
       }
     }),
     coupons: held.map(coupon => CouponView {

@@ -1,6 +1,7 @@
 // The part of the catalog that some carts refer to.
 import server/db { Tx }
 import ./access
+import ./add_ons { Terms }
 import ./carts { Cart }
 import ./coupons { Coupon, Subtotal }
 import ./lines { Lines }
@@ -27,6 +28,17 @@ pub fn Catalog.subtotal_cents(self, of: Lines) -> Subtotal {
 
 pub fn Catalog.limits(self) -> Map<Text, Units> {
   Map.of_pairs(@products.filter_map((id, product) => some((copy id, try product.purchase_limit))))
+}
+
+pub fn Catalog.add_on_terms(self) -> Terms {
+  var terms = Terms {}
+  for id, product in @products {
+    if product.category is some(category) { terms.categories[id] = category }
+    if product.group is some(group) { terms.groups[id] = group }
+    if product.fits is some(fits) { terms.fits[id] = fits }
+  }
+
+  terms
 }
 
 // Returns a cart's coupons, in the order that they were entered.

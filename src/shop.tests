@@ -114,6 +114,46 @@ pub fn contents(shopper: TestClient) -> List<Text> {
   )
 }
 
+// Returns the id of the cart's first line of that product.
+pub fn id_of(shopper: TestClient, product: Str) -> Text {
+  cart = shopper.get("/cart")
+  for i in 0..cart.int_at("lines.size") {
+    if cart.text_at("lines.{i}.product") == product { return cart.text_at("lines.{i}.id") }
+  }
+
+  panic("the cart has that product")
+}
+
+// Adds TVs, and then as many of each add-on. Returns the id of the TVs' line.
+pub fn add_tv(shopper: TestClient, add_ons: [Str], quantity: Int = 1) -> Text {
+  expect put_line(shopper, "TV", quantity).status() == 200
+  tv = id_of(shopper, "TV")
+  for product in add_ons {
+    expect put_add_on(shopper, product, quantity, tv).status() == 200
+  }
+
+  tv
+}
+
+// The products whose lines have that flag.
+pub fn flagged(shopper: TestClient, flag: Str) -> List<Text> {
+  cart = shopper.get("/cart")
+  List
+    .filled_by(cart.int_at("lines.size"), i => "lines.{i}")
+    .filter(line => cart.json_at("{line}.{flag}") == "true")
+    .map(line => cart.text_at("{line}.product"))
+}
+
+pub fn total(shopper: TestClient) -> Int { shopper.get("/cart").int_at("total_cents") }
+
+// Fills the cart while the warranties have no group, and then gives it back to them.
+pub fn before_grouping(fill: fn()) {
+  _ = (set_product("W2", "add_on", 5900, [for_tvs]), set_product("W3", "add_on", 8900, [for_tvs]))
+  fill()
+  _ = set_product("W2", "add_on", 5900, [a_warranty, for_tvs])
+  _ = set_product("W3", "add_on", 8900, [a_warranty, for_tvs])
+}
+
 pub fn merge(shopper: TestClient, guest: Guest) -> Reply {
   shopper.post("/merges", json.object().put("guest_token", guest.token).finish())
 }

@@ -1,0 +1,40 @@
+import keys
+import server/scenarios
+import ./shop {
+  add_tv, contents, flagged, put_add_on, put_line, set_product, sign_up, with_tv_shop,
+}
+
+with scenarios
+with Keys, keys.KeyChecks = shop.secrets()
+
+// ## Changed terms
+
+test "a cart says which add-on no longer fits, and is otherwise as it was" {
+  with_tv_shop(() => {
+    ann = sign_up("ann")
+    _ = (add_tv(ann, ["W2"]), put_line(ann, "Mug", 1))
+    expect flagged(ann, "is_unfit") == []
+
+    terms: List<Str> = each([`"category":"monitor"`], [`"category":"TV"`], [])
+    _ = set_product("TV", "item", 50000, terms)
+    expect shop.total(ann) == 56800
+    expect flagged(ann, "is_unfit") == ["W2"] and flagged(ann, "is_over_group") == []
+  })
+}
+
+test "a cart flags every line of a group that outnumbers its item, and no other" {
+  with_tv_shop(() => {
+    ann = sign_up("ann")
+    shop.before_grouping(() => { _ = add_tv(ann, ["W2", "W3"]) })
+    expect shop.total(ann) == 64800 and flagged(ann, "is_over_group") == ["W2", "W3"]
+
+    // The warranty on another seller's TV is counted apart.
+    _ = put_add_on(ann, "Wrap", 1, shop.id_of(ann, "TV"))
+    _ = put_add_on(ann, "W2", 1, put_line(ann, "TV", 1, seller: "bolt").text_at("lines.4.id"))
+    expect contents(ann) == ["1 TV", "1 W2", "1 W3", "1 Wrap", "1 TV", "1 W2"]
+    expect flagged(ann, "is_over_group") == ["W2", "W3"] and flagged(ann, "is_unfit") == []
+
+    _ = put_line(ann, "TV", 2)
+    expect flagged(ann, "is_over_group") == []
+  })
+}
