@@ -1,4 +1,5 @@
 import keys
+import tasks
 import server/scenarios
 import ./shop {
   add_tv, contents, flagged, put_add_on, put_line, set_product, sign_up, with_tv_shop,
@@ -6,6 +7,32 @@ import ./shop {
 
 with scenarios
 with Keys, keys.KeyChecks = shop.secrets()
+
+// ## Editing
+
+test "an add-on is refused if it doesn't fit, or if the item has an alternative" {
+  with_tv_shop(() => {
+    ann = sign_up("ann")
+    (tv, _) = (add_tv(ann, ["W2"]), put_line(ann, "Mug", 1))
+    before = ann.get("/cart")
+
+    unfit = put_add_on(ann, "W2", 1, shop.id_of(ann, "Mug"))
+    expect unfit.status() == 422 and unfit.text_at("error") == "does_not_fit"
+    second = put_add_on(ann, "W3", 1, tv)
+    expect second.status() == 409 and second.text_at("error") == "group_full"
+    expect ann.get("/cart").body == before.body
+  })
+}
+
+test "two devices at once can't each add a warranty" {
+  with_tv_shop(() => {
+    ann = sign_up("ann")
+    tv = add_tv(ann, [])
+    expect tasks.map_index(2, i => put_add_on(ann, "W{i + 2}", 1, tv).status()).sorted()
+      == [200, 409]
+    expect contents(ann).size == 2
+  })
+}
 
 // ## Changed terms
 

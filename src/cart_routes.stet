@@ -10,9 +10,11 @@ import ./access { Editor }
 import ./addresses { Address, Entered }
 import ./cart_view { CartView }
 import ./carts { Cart }
+import ./catalog
 import ./coupons { Coupon }
+import ./line_edit { Edit }
 import ./lines { Item, LineKey, Lines, Quantity, Refusal }
-import ./products { Code, Product }
+import ./products { Code }
 import ./removals
 import ./duplicates
 
@@ -62,7 +64,8 @@ data WantedLine is Json {
 
 fn set_line(shopper: Editor, edit tx: Tx, wanted: WantedLine) -> CartView {
   saved = carts.update(edit tx, shopper.owner(), (same, cart, now) => {
-    product = same.find<Product>(access.all_products(), wanted.product)
+    known = catalog.load_for_edit(edit same, cart.lines, wanted.product)
+    product = known.products.get(wanted.product)
       else fail error.new(422, "There's no such product.", code: "unknown_product")
     if (product.kind is :add_on) != (wanted.add_on_to is not none) {
       fail error.new(
@@ -77,9 +80,15 @@ fn set_line(shopper: Editor, edit tx: Tx, wanted: WantedLine) -> CartView {
       parent: wanted.add_on_to.map(id => find_item(cart, id)),
     }
 
-    cart.lines.set_quantity(key, wanted.quantity, product.purchase_limit, now) catch refusal {
-      fail line_error(refusal)
+    change = Edit {
+      key,
+      quantity: wanted.quantity,
+      now,
+      limit: product.purchase_limit,
+      terms: known.add_on_terms(),
     }
+
+    cart.lines = change.apply(cart.lines) catch refusal { fail line_error(refusal) }
   })
 
   cart_view.show(edit tx, saved)
@@ -90,6 +99,10 @@ fn line_error(refusal: Refusal) -> error.Error {
     :over_limit => error.conflict("That's over the product's purchase limit.", code: "over_limit")
     :more_add_ons_than_items =>
       error.conflict("Each add-on needs a unit of its item.", code: "more_add_ons_than_items")
+    :cart_full => carts.too_many_lines()
+    :does_not_fit => error.new(422, "That add-on doesn't fit this item.", code: "does_not_fit")
+    :group_full =>
+      error.conflict("With its alternatives, that would outnumber the item.", code: "group_full")
   }
 }
 

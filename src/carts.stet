@@ -10,7 +10,7 @@ import server/db { Tx }
 import server/row
 import ./access
 import ./addresses { Address, AddressKey, Entered }
-import ./lines { Item, Line, LineKey, Lines, Quantity }
+import ./lines { Item, Line, LineKey, Lines, Quantity, max_lines }
 import ./outlines { Outline }
 import ./products { Code }
 import ./ticks { Tick }
@@ -76,16 +76,16 @@ pub fn load(edit tx: Tx, owner: Owner) -> Cart {
   }
 }
 
-const max_lines = 500
 const max_coupons = 100
 const max_addresses = 100
 
+pub fn too_many_lines() -> error.Error {
+  error.conflict("A cart holds at most {max_lines} lines.", code: "cart_full")
+}
+
 // Writes what differs from `before`.
 pub fn save(edit tx: Tx, owner: Owner, before: Cart, cart: Cart) {
-  if cart.lines.by_key.size > max_lines {
-    fail error.conflict("A cart holds at most {max_lines} lines.", code: "cart_full")
-  }
-
+  if cart.lines.by_key.size > max_lines { fail too_many_lines() }
   if cart.coupons.size > max_coupons {
     fail error.conflict("A cart holds at most {max_coupons} coupons.", code: "cart_full")
   }

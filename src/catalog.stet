@@ -12,14 +12,22 @@ import ./ticks { Tick }
 pub data Catalog { products: Map<Text, Product>, coupons: Map<Text, Coupon> }
 
 pub fn load(edit tx: Tx, of: [Cart]) -> Catalog {
-  ids = of.flat_map(cart => cart.lines.by_key.map((key, _) => copy key.item.product))
-  found = tx.all<Product>("select * from {access.all_products()} where id = any({ids})")
+  products = load_products(edit tx, of.flat_map(cart => products_in(cart.lines)))
   codes = of.flat_map(cart => cart.coupons.keys())
   terms = tx.all<Coupon>("select * from {access.all_coupons()} where code = any({codes})")
-  Catalog {
-    products: Map.of(found, product => (copy product.id, copy product)),
-    coupons: Map.of(terms, coupon => (copy coupon.code, copy coupon)),
-  }
+  Catalog { products, coupons: Map.of(terms, coupon => (copy coupon.code, copy coupon)) }
+}
+
+// Loads what's needed to set a line of `product`, which is left out if there's none.
+pub fn load_for_edit(edit tx: Tx, held: Lines, product: Text) -> Catalog {
+  Catalog { products: load_products(edit tx, products_in(held) + [product]), coupons: Map() }
+}
+
+fn products_in(held: Lines) -> List<Text> { held.by_key.map((key, _) => copy key.item.product) }
+
+fn load_products(edit tx: Tx, ids: [Text]) -> Map<Text, Product> {
+  found = tx.all<Product>("select * from {access.all_products()} where id = any({ids})")
+  Map.of(found, product => (copy product.id, copy product))
 }
 
 pub fn Catalog.subtotal_cents(self, of: Lines) -> Subtotal {

@@ -63,7 +63,7 @@ fn after_steps(steps: [Step]) -> Sources {
     key = if step.is_warranty { warranty(item) } else { item }
     edit side = if step.is_guest { from.guest } else { from.saved }
     if step.quantity > 0 {
-      side.set_quantity(key, step.quantity, none, Tick(at)) catch :more_add_ons_than_items {}
+      side.set_quantity(key, step.quantity, Tick(at)) catch :more_add_ons_than_items {}
     } else {
       for gone in side.remove(key) { from.removed[gone] = Tick(at) }
     }

@@ -23,6 +23,8 @@ pub type Quantity = Units where it >= 1
 // `added` is when the quantity last went up.
 pub data Line { quantity: Quantity, added: Tick }
 
+pub const max_lines = 500
+
 pub type Lines { pub readonly by_key: Map<LineKey, Line> = Map() }
   // An add-on's item is in the cart, with at least as many units.
   claim every key, line in @by_key {
@@ -78,22 +80,14 @@ pub fn Lines.insert(edit self, key: LineKey, line: Line) {
   @by_key[key] = line
 }
 
-pub type Refusal = over_limit | more_add_ons_than_items
+pub type Refusal = more_add_ons_than_items | over_limit | cart_full | does_not_fit | group_full
 
-// Lowering a quantity is always allowed, even if a new limit is lower still. An item's add-ons are
-// lowered with it.
-pub fn Lines.set_quantity(edit self, key: LineKey, quantity: Quantity, limit: Units?, now: Tick) {
+// An item's add-ons are lowered with it. line_edit.stet applies the merchandisers' terms.
+pub fn Lines.set_quantity(edit self, key: LineKey, quantity: Quantity, now: Tick) {
   claim if succeeds { @quantity(key) == quantity } else { identical(self, old self) }
-  claim if succeeds and quantity > (old self).quantity(key) and limit is some(most) {
-    @total(key.item.product) <= most
-  }
 
-  // It's refused only for going past the line's item, or for raising the product past its limit.
-  claim fails
-    == ((key.parent is some(item) and quantity > (old self).quantity(LineKey { item }))
-      or (quantity > (old self).quantity(key)
-        and limit is some(most)
-        and (old self).total(key.item.product) - (old self).quantity(key) + quantity > most))
+  // It's refused only for going past the line's item.
+  claim fails == (key.parent is some(item) and quantity > (old self).quantity(LineKey { item }))
 
   // Raising a quantity counts as adding that line, and nothing else does.
   claim every other: LineKey {
@@ -117,16 +111,11 @@ pub fn Lines.set_quantity(edit self, key: LineKey, quantity: Quantity, limit: Un
     }
   }
 
-  before = @quantity(key)
   if key.parent is some(item) and quantity > @quantity(LineKey { item }) {
     fail Refusal.more_add_ons_than_items
   }
 
-  if quantity > before {
-    if limit is some(most) and @units_of(key.item.product) - before + quantity > most {
-      fail Refusal.over_limit
-    }
-
+  if quantity > @quantity(key) {
     @by_key[key] = Line { quantity, added: now }
     return
   }

@@ -4,49 +4,31 @@ fn warranty(on: LineKey) -> LineKey { LineKey { item: Item("warranty", "acme"), 
 
 fn holding(quantities: [(LineKey, Quantity)]) -> Lines {
   var lines = Lines()
-  for (key, quantity) in quantities { lines.set_quantity(key, quantity, none, Tick(1)) }
+  for (key, quantity) in quantities { lines.set_quantity(key, quantity, Tick(1)) }
   lines
 }
 
 expect Item("mug", "acme", " Zoe\u{308} ") == Item("mug", "acme", "Zo\u{eb}")
 expect Item("mug", "acme", "ann") != Item("mug", "acme", "Ann")
 
-test "a limit counts a product over all its sellers" {
-  var lines = holding([(console(), 1)])
-  expect lines.set_quantity(console("bolt"), 2, 2, Tick(2)) fails :over_limit
-  lines.set_quantity(console("bolt"), 1, 2, Tick(3))
-  expect lines.units_of("console") == 2
-}
-
-test "a cart that's over a new limit can still be lowered" {
-  var lines = holding([(console(), 5)])
-  lines.set_quantity(console(), 4, 2, Tick(2))
-  expect lines.quantity(console()) == 4
-}
-
 test "only raising a quantity counts as adding" {
   var lines = holding([(console(), 3)])
-  lines.set_quantity(console(), each(2, 3), none, Tick(2))
+  lines.set_quantity(console(), each(2, 3), Tick(2))
   expect lines.by_key[console()].added == Tick(1)
-  lines.set_quantity(console(), 4, none, Tick(3))
+  lines.set_quantity(console(), 4, Tick(3))
   expect lines.by_key[console()].added == Tick(3)
 }
 
 test "an add-on needs a unit of its item" {
   var lines = holding([(console(), 1)])
-  expect lines.set_quantity(warranty(console()), 2, none, Tick(2)) fails :more_add_ons_than_items
-  expect lines.set_quantity(
-    warranty(console("bolt")),
-    1,
-    none,
-    Tick(2),
-  ) fails :more_add_ons_than_items
+  expect lines.set_quantity(warranty(console()), 2, Tick(2)) fails :more_add_ons_than_items
+  expect lines.set_quantity(warranty(console("bolt")), 1, Tick(2)) fails :more_add_ons_than_items
 }
 
 test "add-ons are lowered and removed with their own item" {
   (first, second) = (console(), console("bolt"))
   var lines = holding([(first, 3), (warranty(first), 3), (second, 3), (warranty(second), 3)])
-  lines.set_quantity(first, 2, none, Tick(2))
+  lines.set_quantity(first, 2, Tick(2))
   expect lines.quantity(warranty(first)) == 2
   expect lines.remove(first) == [first, warranty(first)]
   expect lines == holding([(second, 3), (warranty(second), 3)])

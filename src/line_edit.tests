@@ -1,0 +1,73 @@
+import ./lines { Item, Line }
+import ./products { Code }
+
+fn item(product: Code, seller: Code = "acme") -> LineKey { LineKey { item: Item(product, seller) } }
+
+// Each entry is a line and its quantity, in the order that they were added.
+fn holding(entries: [(LineKey, Quantity)]) -> Lines {
+  var held = Lines()
+  for at, entry in entries {
+    held.insert(entry.0, Line { quantity: entry.1, added: Tick(at) })
+  }
+
+  held
+}
+
+fn set(key: LineKey, quantity: Quantity, limit: Units? = none) -> Edit {
+  Edit { key, quantity, now: Tick(1000), limit, terms: tv_terms() }
+}
+
+test "a limit counts a product over all its sellers" {
+  before = holding([(item("console"), 1)])
+  expect set(item("console", "bolt"), 2, limit: 2).apply(before) fails :over_limit
+  expect set(item("console", "bolt"), 1, limit: 2).apply(before).units_of("console") == 2
+}
+
+test "a cart that's over a new limit can still be lowered" {
+  after = set(item("console"), 4, limit: 2).apply(holding([(item("console"), 5)]))
+  expect after.quantity(item("console")) == 4
+}
+
+// ## Alternatives, and what they fit
+
+fn tv_terms() -> Terms {
+  Terms {
+    categories: Map.of_pairs([("TV", "tv")]),
+    groups: Map.of_pairs([("W2", "warranty"), ("W3", "warranty"), ("W4", "warranty")]),
+    fits: Map.of_pairs([("W2", ["monitor", "tv"]), ("W3", ["tv"])]),
+  }
+}
+
+fn on(parent: Code, product: Code, seller: Code = "acme") -> LineKey {
+  LineKey { item: Item(product, seller), parent: Item(parent, "acme") }
+}
+
+test "two TVs may have one of each warranty, whoever sells them, and no more" {
+  before = holding([(item("TV"), 2), (on("TV", "W2"), 1)])
+  second = each(on("TV", "W3"), on("TV", "W2", "bolt"))
+  expect set(second, 2).apply(before) fails :group_full
+  expect set(on("TV", "Wrap"), 2).apply(set(second, 1).apply(before)).by_key.size == 4
+}
+
+test "an add-on that's unfit or over its group can be lowered or left, but not raised" {
+  before = holding([(item("Mug"), 3), (on("Mug", "W2"), 2), (on("Mug", "W4"), 2)])
+  expect set(on("Mug", "W2"), 3).apply(before) fails :does_not_fit
+  expect set(on("Mug", "W4"), 3).apply(before) fails :group_full
+
+  (key, quantity) = (on("Mug", each("W2", "W4")), each(1, 2))
+  expect set(key, quantity).apply(before).quantity(key) == quantity
+}
+
+// A cart with no room for another line.
+fn full(first: [(LineKey, Quantity)]) -> Lines {
+  rest: List<(LineKey, Quantity)> = List.filled_by(500 - first.size, i => (item("Jug", "s{i}"), 1))
+  holding(first + rest)
+}
+
+test "the older refusals come first" {
+  before = full([(item("Mug"), 1), (on("Mug", "W4"), 1)])
+  key = each(on("Mug", "W2"), on("Mug", "W4", "bolt"))
+  expect set(key, 2, limit: 0).apply(before) fails :more_add_ons_than_items
+  expect set(key, 1, limit: 0).apply(before) fails :over_limit
+  expect set(key, 1).apply(before) fails :cart_full
+}
