@@ -1,11 +1,11 @@
 // Which add-ons are alternatives, and which items they fit. Merchandisers can change both at any
 // time, so a cart may hold lines that no longer keep to them.
 import ./lines { Item, LineKey, Lines }
-import ./products { Categories }
+import ./products { Categories, Code }
 
 // Each of these is by product.
 pub data Terms {
-  categories: Map<Text, Text> = Map(),
+  categories: Map<Text, Code> = Map(),
   groups: Map<Text, Text> = Map(),
   fits: Map<Text, Categories> = Map(),
 }
@@ -28,6 +28,10 @@ pub fn Terms.is_in(self, key: LineKey, group: Group) -> Bool {
   claim result == (@group_of(key) == group)
 
   key.parent == group.item and @groups.get(key.item.product) == group.name
+}
+
+pub fn Terms.are_alternatives(self, key: LineKey, other: LineKey) -> Bool {
+  @group_of(key) is some(group) and @is_in(other, group)
 }
 
 // How many of the item's units have no add-on of this group. It's negative if the group outnumbers

@@ -34,6 +34,40 @@ test "two devices at once can't each add a warranty" {
   })
 }
 
+test "a shopper switches warranties in one step, and the old one counts as removed" {
+  with_tv_shop(() => {
+    (ann, guest) = (sign_up("ann"), shop.new_guest())
+    (_, tv) = (add_tv(guest.client, ["W2"]), add_tv(ann, ["W2"]))
+    expect put_add_on(ann, "W3", 1, tv).text_at("error") == "group_full"
+    expect shop.replace_add_on(ann, "W3", 1, tv).int_at("total_cents") == 58900
+    expect contents(ann) == ["1 TV", "1 W3"]
+
+    _ = ann.delete("/cart/lines/{shop.id_of(ann, "W3")}")
+    expect shop.reasons(shop.merge(ann, guest)) == ["combined", "stays_removed"]
+    expect contents(ann) == ["1 TV"]
+  })
+}
+
+test "a warranty that's cut to nothing by lowering its item counts as removed" {
+  with_tv_shop(() => {
+    (ann, guest) = (sign_up("ann"), shop.new_guest())
+    (_, tv) = (add_tv(guest.client, ["W2"], 2), add_tv(ann, [], 2))
+    _ = (put_add_on(ann, "W2", 1, tv), put_add_on(ann, "W3", 1, tv), put_line(ann, "TV", 1))
+    expect contents(ann) == ["1 TV", "1 W3"]
+    expect shop.reasons(shop.merge(ann, guest)) == ["combined", "stays_removed"]
+  })
+}
+
+test "a switch that's refused cuts nothing, and counts as no removal" {
+  with_tv_shop(() => {
+    (ann, guest) = (sign_up("ann"), shop.new_guest())
+    (_, tv) = (add_tv(guest.client, ["W2"]), add_tv(ann, ["W2"]))
+    _ = set_product("W3", "add_on", 8900, [shop.a_warranty, `"purchase_limit":0`])
+    expect shop.replace_add_on(ann, "W3", 1, tv).text_at("error") == "over_limit"
+    expect shop.reasons(shop.merge(ann, guest)) == ["combined", "combined"]
+  })
+}
+
 // ## Changed terms
 
 test "a cart says which add-on no longer fits, and is otherwise as it was" {
@@ -63,5 +97,14 @@ test "a cart flags every line of a group that outnumbers its item, and no other"
 
     _ = put_line(ann, "TV", 2)
     expect flagged(ann, "is_over_group") == []
+  })
+}
+
+test "replacing mends a group that's over, even if the quantity isn't raised" {
+  with_tv_shop(() => {
+    ann = sign_up("ann")
+    shop.before_grouping(() => { _ = add_tv(ann, ["W2", "W3"]) })
+    expect shop.replace_add_on(ann, "W2", 1, shop.id_of(ann, "TV")).status() == 200
+    expect contents(ann) == ["1 TV", "1 W2"]
   })
 }

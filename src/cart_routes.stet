@@ -60,6 +60,7 @@ data WantedLine is Json {
   personalization: Personalization = "",
   add_on_to: Text?,  // The id of the item's line.
   quantity: Quantity,
+  replace: Bool = false,
 }
 
 fn set_line(shopper: Editor, edit tx: Tx, wanted: WantedLine) -> CartView {
@@ -84,11 +85,15 @@ fn set_line(shopper: Editor, edit tx: Tx, wanted: WantedLine) -> CartView {
       key,
       quantity: wanted.quantity,
       now,
+      replace: wanted.replace,
       limit: product.purchase_limit,
       terms: known.add_on_terms(),
     }
 
-    cart.lines = change.apply(cart.lines) catch refusal { fail line_error(refusal) }
+    edited = change.apply(cart.lines) catch refusal { fail line_error(refusal) }
+    gone = cart.lines.by_key.keys().filter(other => not edited.by_key.has(other))
+    removals.record(edit same, shopper.owner(), gone.map(carts.line_id), now)
+    cart.lines = edited
   })
 
   cart_view.show(edit tx, saved)

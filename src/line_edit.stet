@@ -8,7 +8,8 @@ pub data Edit {
   key: LineKey,
   quantity: Quantity,
   now: Tick,
-  limit: Units? = none,  // The purchase limit of the line's product.
+  replace: Bool = false,  // Whether the line's alternatives give way to it.
+  limit: Units? = none,   // The purchase limit of the line's product.
   terms: Terms = Terms {},
 }
 
@@ -19,10 +20,35 @@ pub fn Edit.apply(self, before: Lines) -> Lines {
     result.total(@key.item.product) <= most
   }
 
-  var after = copy before
-  after.set_quantity(@key, @quantity, @now)
+  after = @draft(before)
   if @quantity > before.quantity(@key) and @refusal(after) is some(why) { fail why }
   after
+}
+
+// Returns the cart that this would leave, with the line set and any alternatives cut.
+fn Edit.draft(self, before: Lines) -> Lines {
+  var after = copy before
+  after.set_quantity(@key, @quantity, @now)
+  earliest_first = after.by_key.keys()
+    .filter(key => @may_cut(before, key))
+    .sorted_by(key => before.by_key[key].added)
+  for key in earliest_first {
+    if @terms.group_of(key) is some(group) {
+      excess = -@terms.room(after, group)
+      if excess > 0 { after.cut_add_on(key, min(excess, after.quantity(key))) }
+    }
+  }
+
+  after
+}
+
+// Lowering an item may cut any of its add-ons, and replacing may cut the line's alternatives.
+fn Edit.may_cut(self, before: Lines, other: LineKey) -> Bool {
+  if @key.parent is none {
+    return @quantity < before.quantity(@key) and other.parent == @key.item
+  }
+
+  @replace and other != @key and @terms.are_alternatives(@key, other)
 }
 
 // Judges a raise by the cart that it would leave.

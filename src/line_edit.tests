@@ -71,3 +71,49 @@ test "the older refusals come first" {
   expect set(key, 1, limit: 0).apply(before) fails :over_limit
   expect set(key, 1).apply(before) fails :cart_full
 }
+
+// ## Cuts
+
+fn replacing(key: LineKey, quantity: Quantity, limit: Units? = none) -> Edit {
+  Edit { ..set(key, quantity, limit), replace: true }
+}
+
+// Three TVs, with W3 added before W2.
+fn covered() -> Lines {
+  holding([(item("TV"), 3), (on("TV", "Wrap"), 3), (on("TV", "W3"), 1), (on("TV", "W2"), 2)])
+}
+
+fn add_ons_of(held: Lines) -> List<Int> {
+  ["W2", "W3", "W4", "Wrap"].map(product => Int(held.quantity(on("TV", product))))
+}
+
+test "replacing cuts alternatives as far as needed, the earliest added first" {
+  expect add_ons_of(replacing(on("TV", "W4"), 1).apply(covered())) == [2, 0, 1, 3]
+  expect add_ons_of(replacing(on("TV", "W4"), 2).apply(covered())) == [1, 0, 2, 3]
+  expect add_ons_of(replacing(on("TV", "W3"), 2).apply(covered())) == [1, 2, 0, 3]
+  expect add_ons_of(replacing(on("TV", "W2"), 1).apply(covered())) == [1, 1, 0, 3]
+  expect replacing(on("TV", "W4"), 4).apply(covered()) fails :more_add_ons_than_items
+}
+
+test "a purchase limit and the cart's size are judged after the cuts" {
+  before = full([(item("TV"), 1), (on("TV", "W2"), 1)])
+  expect replacing(on("TV", "W2", "bolt"), 1, limit: 1).apply(before).units_of("W2") == 1
+  expect replacing(on("TV", "W3"), 1, limit: 0).apply(before) fails :over_limit
+}
+
+test "an add-on that doesn't fit can't be added in place of one that does" {
+  before = holding([(item("Mug"), 1), (on("Mug", "W4"), 1)])
+  expect replacing(on("Mug", "W2"), 1).apply(before) fails :does_not_fit
+}
+
+test "lowering an item lowers each add-on, and then cuts each group" {
+  expect add_ons_of(set(item("TV"), 2).apply(covered())) == [2, 0, 0, 2]
+  expect add_ons_of(set(item("TV"), 1).apply(covered())) == [1, 0, 0, 1]
+}
+
+test "a group that's already over is cut by no other edit" {
+  before = holding([(item("TV"), 2), (on("TV", "W2"), 2), (on("TV", "W3"), 2)])
+  key = each(item("TV"), item("Mug"), on("TV", "Wrap"))
+  expect add_ons_of(replacing(key, 2).apply(before))[..2] == [2, 2]
+  expect add_ons_of(set(item("TV"), 3).apply(before))[..2] == [2, 2]
+}

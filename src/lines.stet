@@ -125,6 +125,14 @@ pub fn Lines.set_quantity(edit self, key: LineKey, quantity: Quantity, now: Tick
   }
 }
 
+// Takes some units off an add-on's line, which goes if it has none left.
+pub fn Lines.cut_add_on(edit self, key: LineKey, units: Int) {
+  require key.parent is not none and 0 <= units <= @quantity(key)
+
+  left = @quantity(key) - units
+  if left > 0 { @by_key[key].quantity = left } else { _ = @by_key.swap_remove(key) }
+}
+
 // Removes a line and its add-ons, and returns their keys.
 pub fn Lines.remove(edit self, key: LineKey) -> List<LineKey> {
   claim not @by_key.has(key)

@@ -100,6 +100,11 @@ pub fn put_line(
   shopper.put("/cart/lines", line.put("personalization", personalization).finish())
 }
 
+pub fn replace_add_on(shopper: TestClient, product: Str, quantity: Int, item_id: Str) -> Reply {
+  line = json.object().put("product", product).put("seller", "acme").put("quantity", quantity)
+  shopper.put("/cart/lines", line.put("add_on_to", item_id).put("replace", true).finish())
+}
+
 pub fn put_add_on(shopper: TestClient, product: Str, quantity: Int, item_id: Str) -> Reply {
   line = json.object().put("product", product).put("seller", "acme").put("quantity", quantity)
   shopper.put("/cart/lines", line.put("add_on_to", item_id).finish())
