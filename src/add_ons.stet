@@ -2,6 +2,7 @@
 // time, so a cart may hold lines that no longer keep to them.
 import ./lines { Item, LineKey, Lines }
 import ./products { Categories, Code }
+import ./ticks { Tick }
 
 // Each of these is by product.
 pub data Terms {
@@ -51,7 +52,27 @@ pub fn Terms.is_over_group(self, lines: Lines, key: LineKey) -> Bool {
   @group_of(key) is some(group) and @room(lines, group) < 0
 }
 
+// Returns the line of `of`'s group that was added last.
+pub fn Terms.latest_alternative(self, lines: Lines, of: LineKey) -> LineKey? {
+  group = try @group_of(of)
+  var found: (read LineKey, Tick)? = none
+  for key, line in lines.by_key {
+    if @is_in(key, group) and not (found is some((_, added)) and added > line.added) {
+      found = (key, line.added)
+    }
+  }
+
+  found.map(best => copy best.0)
+}
+
 // ## The terms of the claims
+
+// Every add-on fits its item, and no group outnumbers its item.
+pub spec fn Terms.are_kept_by(self, lines: Lines) -> Bool {
+  (every key, _ in lines.by_key { not @is_unfit(key) }) and every group: Group {
+    @total(lines, group) <= lines.quantity(LineKey { item: group.item })
+  }
+}
 
 // A group's units, over all sellers and personalizations.
 pub spec fn Terms.total(self, lines: Lines, group: Group) -> Int {

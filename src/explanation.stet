@@ -27,6 +27,7 @@ pub data LineChange {
   saved_quantity: Int,
   guest_quantity: Int,
   quantity: Int,
+  replaced_by: Text? = none,  // The id of the alternative that was kept.
 }
 
 // Lists every line, apart from those that only the saved cart had and that are as they were.
@@ -54,6 +55,7 @@ pub fn of_lines(
       "cut from {max(saved_quantity, guest_quantity)} to {quantity}"
     }
 
+    var replaced_by: Text? = none
     outcome = match reason {
       :kept => return none
       :added => "{quantity} added from the guest cart"
@@ -63,6 +65,13 @@ pub fn of_lines(
         "{cut}, because this product is limited to {from.limits[key.item.product]} in a cart"
       :item_gone => "{cut}, because its item was left out"
       :fewer_items => "{cut}, to match its item's quantity"
+      :does_not_fit => "{cut}, because it doesn't fit that item"
+      :replaced => {
+        chosen =
+          from.terms.latest_alternative(merged.lines, key) else panic("an alternative was kept")
+        replaced_by = carts.line_id(chosen)
+        "{cut}, because {describe_item(chosen.item, known)} was chosen later"
+      }
     }
 
     Change.line(LineChange {
@@ -74,6 +83,7 @@ pub fn of_lines(
       saved_quantity,
       guest_quantity,
       quantity,
+      replaced_by,
     })
   })
 }

@@ -1,6 +1,7 @@
 // Merges two carts' lines, and says why each ended up as it did.
 part proofs/merging_again
 
+import ./add_ons { Group, Terms }
 import ./lines { Line, LineKey, Lines }
 import ./products { Units }
 import ./ticks { History, Tick }
@@ -10,9 +11,19 @@ pub data Sources {
   guest: Lines,
   removed: Map<LineKey, Tick> = Map(),  // When each line was last removed, from either cart.
   limits: Map<Text, Units> = Map(),     // By product.
+  terms: Terms = Terms {},
 }
 
-pub type Reason = kept | added | combined | stays_removed | limited | item_gone | fewer_items
+pub type Reason =
+  | kept
+  | added
+  | combined
+  | stays_removed
+  | limited
+  | item_gone
+  | fewer_items
+  | does_not_fit
+  | replaced
 
 pub data Merged { lines: Lines, reasons: Map<LineKey, Reason> }
 
@@ -20,14 +31,18 @@ pub fn merge(from: Sources) -> Merged {
   // No line gets more than the larger of its two quantities.
   claim every key: LineKey { result.lines.quantity(key) <= from.larger(key) }
 
-  // It gets all of that, unless it was removed, its product's limit is used up, or it's an add-on
-  // and already has one for each unit of its item.
+  // It gets all of that, unless it was removed or its product's limit is used up, or it's an add-on
+  // that has one for each unit of its item, doesn't fit, or gave way to later alternatives.
   claim every key: LineKey {
     result.lines.quantity(key) == from.larger(key)
       or from.was_removed_last(key)
       or from.limit_is_used_up(result.lines, key)
       or matches_its_item(result.lines, key)
+      or from.terms.is_unfit(key)
+      or from.gave_way(result.lines, key)
   }
+
+  claim from.terms.are_kept_by(result.lines)
 
   claim every product, limit in from.limits { result.lines.total(product) <= limit }
   claim every key: LineKey {
@@ -51,7 +66,7 @@ pub fn merge(from: Sources) -> Merged {
 
   var merged = Merged { lines: Lines(), reasons: Map() }
 
-  // Where lines compete for a limit, the shopper's latest choice is served first.
+  // Where lines compete for a limit or a group, the shopper's latest choice is served first.
   keys = from.keys().sorted_by(key => from.history(key).last_added()).reversed()
   prove every key: LineKey {
     if from.larger(key) > 0 { keys.has(key) }
@@ -111,7 +126,8 @@ fn Merged.settle(edit self, from: Sources, key: LineKey) {
   @reasons[key] = reason
 }
 
-// Returns a line's quantity, given the lines that are settled already.
+// Returns a line's quantity, given the lines that are settled already. Its reason is the last cut
+// that lowered it.
 fn Sources.decide(self, settled: Lines, key: LineKey) -> (Units, Reason) {
   if @history(key).stays_removed() { return (0, :stays_removed) }
 
@@ -129,6 +145,12 @@ fn Sources.decide(self, settled: Lines, key: LineKey) -> (Units, Reason) {
     items = settled.quantity(LineKey { item })
     if items == 0 { return (0, :item_gone) }
     if items < quantity { (quantity, reason) = (items, :fewer_items) }
+  }
+
+  if @terms.is_unfit(key) { return (0, :does_not_fit) }
+  if @terms.group_of(key) is some(group) {
+    room = @terms.room(settled, group)
+    if room < quantity { (quantity, reason) = (room, :replaced) }
   }
 
   if @limits.get(key.item.product) is some(limit) {
@@ -201,6 +223,15 @@ spec fn matches_its_item(merged: Lines, key: LineKey) -> Bool {
   key.parent is some(item) and merged.quantity(key) == merged.quantity(LineKey { item })
 }
 
+// The line's group covers every unit of its item, and no kept alternative was added before it.
+spec fn Sources.gave_way(self, merged: Lines, key: LineKey) -> Bool {
+  @terms.group_of(key) is some(group)
+    and @terms.total(merged, group) == merged.quantity(LineKey { item: group.item })
+    and every other, _ in merged.by_key {
+      if @terms.is_in(other, group) { not @is_ahead(key, other) }
+    }
+}
+
 spec fn Sources.explains(self, reason: Reason, merged: Lines, key: LineKey) -> Bool {
   (in_saved, in_guest, quantity) =
     (@saved.quantity(key), @guest.quantity(key), merged.quantity(key))
@@ -212,6 +243,9 @@ spec fn Sources.explains(self, reason: Reason, merged: Lines, key: LineKey) -> B
     :limited => quantity < @larger(key) and @limit_is_used_up(merged, key)
     :item_gone => quantity == 0 and matches_its_item(merged, key)
     :fewer_items => 0 < quantity < @larger(key) and matches_its_item(merged, key)
+    :does_not_fit => quantity == 0 and @terms.is_unfit(key)
+    :replaced =>
+      quantity < @larger(key) and not matches_its_item(merged, key) and @gave_way(merged, key)
   }
 }
 
@@ -222,6 +256,7 @@ spec fn Merged.is_right_so_far(self, from: Sources) -> Bool {
       from.larger(key) > 0 and from.explains(reason, @lines, key)
     })
     and @serves_in_turn(from)
+    and from.terms.are_kept_by(@lines)
     and (every key, _ in @reasons {
       if key.parent is some(item) { @reasons.has(LineKey { item }) }
     })

@@ -52,15 +52,58 @@ test "a warranty is cut back with its item" {
   expect merged.reasons[warranty(console())] == :fewer_items
 }
 
+// Each seller's warranty is another line, and an alternative to the rest.
+fn sold_by(seller: Code, on: LineKey) -> LineKey {
+  LineKey { item: Item("warranty", seller), parent: on.item }
+}
+
+fn grouped() -> Terms { Terms { groups: Map.of_pairs([("warranty", "care")]) } }
+
+test "an add-on's reason is the last cut that lowered it" {
+  (early, late) = (warranty(console()), sold_by("bolt", console()))
+  from = Sources {
+    saved: cart([(console(), 5, 1), (early, 5, 2), (late, 1, 3)]),
+    guest: Lines(),
+    limits: Map.of_pairs([("console", 3)]),
+    terms: grouped(),
+  }
+
+  (limit, quantity, reason): (Units, Units, Reason) =
+    each((9, 2, :replaced), (3, 2, :replaced), (2, 1, :limited))
+  merged = merge(Sources { ..from, limits: Map.of_pairs([("console", 3), ("warranty", limit)]) })
+  expect merged.lines.quantity(early) == quantity and merged.reasons[early] == reason
+
+  unfit = Sources {
+    ..from,
+    terms: Terms { ..grouped(), fits: Map.of_pairs([("warranty", ["tv"])]) },
+  }
+
+  expect merge(unfit).reasons[early] == :does_not_fit
+  expect merge(Sources { ..unfit, limits: Map.of_pairs([("console", 0)]) }).reasons[early]
+    == :item_gone
+}
+
 // With so few lines and units, the two carts often clash.
 type Few = Int where 0 <= it <= 3
-data Step { is_guest: Bool, is_engraved: Bool, is_warranty: Bool, quantity: Few }
+
+data Step {
+  is_guest: Bool,
+  is_engraved: Bool,
+  is_warranty: Bool,
+  is_from_bolt: Bool,
+  quantity: Few,
+}
 
 fn after_steps(steps: [Step]) -> Sources {
   var from = Sources { saved: Lines(), guest: Lines() }
   for at, step in steps {
     item = console("acme", if step.is_engraved { "Ann" } else { "" })
-    key = if step.is_warranty { warranty(item) } else { item }
+    key = if step.is_warranty {
+      sold_by(if step.is_from_bolt { "bolt" } else { "acme" }, item)
+    } else {
+      item
+    }
+
     edit side = if step.is_guest { from.guest } else { from.saved }
     if step.quantity > 0 {
       side.set_quantity(key, step.quantity, Tick(at)) catch :more_add_ons_than_items {}
@@ -76,10 +119,12 @@ test "merging again, or the other way round, gives the same lines" (
   steps: List<Step>,
   consoles: Few?,
   warranties: Few?,
+  is_grouped: Bool,
 ) {
   var from = after_steps(steps)
   if consoles is some(limit) { from.limits["console"] = limit }
   if warranties is some(limit) { from.limits["warranty"] = limit }
+  if is_grouped { from.terms = grouped() }
 
   once = merge(from).lines
   expect merge(Sources { ..from, saved: once }).lines == once

@@ -166,6 +166,7 @@ fn Both.merge_lines(self, edit tx: Tx) -> (Lines, List<Change>) {
     guest: @guest.lines,
     removed: removals.find(edit tx, @account, keys, carts.line_id),
     limits: @known.limits(),
+    terms: @known.add_on_terms(),
   }
 
   merged = line_merge.merge(from)
