@@ -10,8 +10,17 @@ from harness import PORT, call, log_in, new_guest, ok, server
 # In the model, an item is (product, seller, personalization). A line is (item,), or for an add-on
 # (item, add-on). A cart maps each line to its quantity and when that was last raised.
 ITEMS = [("tv", "acme", ""), ("tv", "bolt", ""), ("tv", "acme", "Ann"), ("mug", "acme", "")]
-WARRANTY = ("warranty", "acme", "")
-LIMITS = {"tv": [4, 4, 2, 1, 0, None], "mug": [9, 2, None], "warranty": [3, 3, 1, 0, None]}
+ADD_ONS = [("warranty", "acme", ""), ("warranty", "bolt", ""), ("plan", "acme", ""), ("wrap", "acme", "")]
+LIMITS = {
+    "tv": [4, 4, 2, 1, 0, None],
+    "mug": [9, 2, None],
+    "warranty": [3, 3, 1, 0, None],
+    "plan": [2, 1, None, None],
+    "wrap": [3, None],
+}
+CATEGORIES = ["tv", "tv", "tv", "TV", "cup", None]
+GROUPS = ["care", "care", "care", "Care", None]
+FITS = [None, None, ["tv"], ["cup", "tv"]]
 CODES = ["A", "B", "C", "D"]
 
 # Each place has several spellings, and the model knows it by its position here.
@@ -24,7 +33,7 @@ PLACES = [
 
 # What's compared in each kind of change, besides its reason.
 FIELDS = {
-    "line": ["line_id", "saved_quantity", "guest_quantity", "quantity"],
+    "line": ["line_id", "saved_quantity", "guest_quantity", "quantity", "replaced_by"],
     "coupon": ["code"],
     "address": ["address_id"],
 }
@@ -32,6 +41,7 @@ FIELDS = {
 rng = random.Random(1)
 clock = itertools.count(1)
 products, coupons = {}, {}  # Their terms as they are now.
+seen = set()  # How edits of lines have ended.
 
 
 def send(method, path, token, body=None):
@@ -43,9 +53,12 @@ def quantity(cart, line):
 
 
 def change_product(product):
-    products[product] = {
+    if any(product == item[0] for item in ITEMS):
+        terms = {"kind": "item", "category": rng.choice(CATEGORIES)}
+    else:
+        terms = {"kind": "add_on", "group": rng.choice(GROUPS), "fits": rng.choice(FITS)}
+    products[product] = terms | {
         "name": product,
-        "kind": "add_on" if product == "warranty" else "item",
         "price_cents": rng.choice([100, 333, 1000]),
         "purchase_limit": rng.choice(LIMITS[product]),
     }
@@ -91,6 +104,40 @@ def room_on_item(cart, line):
     return math.inf if len(line) == 1 else quantity(cart, line[:1])
 
 
+def is_unfit(line):
+    fits = products[line[-1][0]].get("fits")
+    return fits is not None and products[line[0][0]]["category"] not in fits
+
+
+def group(line):
+    name = products[line[-1][0]].get("group")
+    return name and (line[0], name)
+
+
+def alternatives(cart, line):
+    """The group's other lines on that item, the earliest added first."""
+    others = [other for other in cart if other != line and group(line) and group(other) == group(line)]
+    return sorted(others, key=lambda other: cart[other][1])
+
+
+def room_in_group(cart, line):
+    taken = sum(quantity(cart, other) for other in alternatives(cart, line))
+    return room_on_item(cart, line) - taken if group(line) else math.inf
+
+
+def cut(cart, lines, room):
+    """Leaves those lines `room` units in all, which go to the ones that were added last."""
+    for line in sorted(lines, key=lambda line: -cart[line][1]):
+        units, added = cart.pop(line)
+        if room > 0:
+            cart[line] = (min(units, room), added)
+        room -= units
+
+
+def keeps_terms(cart):
+    return all(not is_unfit(line) and quantity(cart, line) <= room_in_group(cart, line) for line in cart)
+
+
 def origin(thing, saved, guest):
     return "kept" if thing not in guest else "combined" if thing in saved else "added"
 
@@ -121,6 +168,8 @@ class Device:
         assert {line: s["quantity"] for line, s in lines.items()} == expected, (shown, expected)
         for line, s in lines.items():
             assert s["is_over_limit"] == (s["quantity"] > room_in_limit(self.cart, line)), shown
+            assert s["is_over_group"] == (s["quantity"] > room_in_group(self.cart, line)), shown
+            assert s["is_unfit"] == is_unfit(line), shown
 
     def check_coupons(self, cart):
         subtotal, codes = self.subtotal(), sorted(self.coupons, key=self.coupons.get)
@@ -130,18 +179,42 @@ class Device:
         assert (cart["subtotal_cents"], cart["discount_cents"]) == (subtotal, discount), cart
         assert cart["total_cents"] == subtotal - discount, cart
 
-    def put(self, line, wanted):
-        body = dict(zip(["product", "seller", "personalization"], line[-1]), quantity=wanted)
+    def put(self, line, wanted, replace):
+        body = dict(zip(["product", "seller", "personalization"], line[-1]), quantity=wanted, replace=replace)
         if len(line) == 2:
             body["add_on_to"] = self.ids[line[:1]]
-        allowed = max(quantity(self.cart, line), room_in_limit(self.cart, line))
-        fits = wanted <= min(allowed, room_on_item(self.cart, line))
-        assert send("PUT", "/cart/lines", self.token, body)[0] == (200 if fits else 409)
-        if fits and wanted > quantity(self.cart, line):
-            self.cart[line] = (wanted, self.add(line))
-        elif fits:
-            for other in self.with_add_ons(line):
-                self.cart[other] = (min(wanted, self.cart[other][0]), self.cart[other][1])
+
+        had, after = quantity(self.cart, line), dict(self.cart)
+        after[line] = (wanted, next(clock) if wanted > had else after[line][1])
+        if replace:
+            cut(after, alternatives(after, line), room_on_item(after, line) - wanted)
+        if len(line) == 1 and wanted < had:
+            add_ons = [other for other in self.with_add_ons(line) if other != line]
+            for other in add_ons:
+                cut(after, [other], wanted)
+            for each in {group(other) for other in add_ons} - {None}:
+                cut(after, [other for other in add_ons if group(other) == each], wanted)
+
+        refusals = {
+            (409, "more_add_ons_than_items"): wanted > room_on_item(after, line),
+            (409, "over_limit"): wanted > room_in_limit(after, line),
+            (422, "does_not_fit"): is_unfit(line),
+            (409, "group_full"): wanted > room_in_group(after, line),
+        }
+        expected = next((why for why in refusals if refusals[why] and wanted > had), (200, None))
+        status, reply = send("PUT", "/cart/lines", self.token, body)
+        assert (status, reply.get("error")) == expected, (body, reply, expected)
+        seen.add(expected[1])
+        if status != 200:
+            return
+
+        assert keeps_terms(after) or not keeps_terms(self.cart), after
+        if wanted > had:
+            self.additions.append((line, after[line][1]))
+        for gone in self.cart.keys() - after.keys():
+            self.removals.append((gone, next(clock)))
+            seen.add("cut by lowering" if len(line) == 1 else "cut by replacing")
+        self.cart = after
 
     def remove(self, line):
         assert send("DELETE", f"/cart/lines/{self.ids[line]}", self.token)[0] == 200
@@ -156,10 +229,11 @@ class Device:
         roll = rng.random()
         if roll < 0.08:
             change_product(rng.choice(list(products)))
-        elif roll < 0.5 or not self.cart:
-            self.put((rng.choice(ITEMS),), rng.randint(1, 3))
-        elif roll < 0.85:
-            self.put((rng.choice(list(self.cart))[0], WARRANTY), rng.randint(1, 3))
+        elif roll < 0.35 or not self.cart:
+            self.put((rng.choice(ITEMS),), rng.randint(1, 3), rng.random() < 0.3)
+        elif roll < 0.88:
+            line = (rng.choice(list(self.cart))[0], rng.choice(ADD_ONS))
+            self.put(line, rng.choice([1, 1, 2, 3]), rng.random() < 0.3)
         else:
             self.remove(rng.choice(list(self.cart)))
 
@@ -191,7 +265,7 @@ class Device:
             self.addresses[place] = (self.add(place), address["line1"], shown["id"])
 
     def act(self):
-        rng.choice([self.edit_lines, self.edit_lines, self.edit_coupons, self.edit_addresses])()
+        rng.choice([self.edit_lines] * 4 + [self.edit_coupons, self.edit_addresses])()
         self.check()
 
     def add(self, thing):
@@ -213,12 +287,16 @@ class Device:
                 "stays_removed": 0 if self.removed_last(line) else math.inf,
                 origin(line, saved, guest.cart): max(had),
                 "fewer_items" if items else "item_gone": items,
+                "does_not_fit": 0 if is_unfit(line) else math.inf,
+                "replaced": room_in_group(self.cart, line),
                 "limited": room_in_limit(self.cart, line),
             }
             reason = min(bounds, key=bounds.get)
             if bounds[reason]:
                 self.cart[line] = (bounds[reason], added[line])
-            yield "line", reason, ids[line], *had, bounds[reason]
+            replaced_by = ids[alternatives(self.cart, line)[-1]] if reason == "replaced" else None
+            yield "line", reason, ids[line], *had, bounds[reason], replaced_by
+        assert keeps_terms(self.cart), self.cart
 
     def merge_coupons(self, guest):
         saved = self.coupons
@@ -246,7 +324,7 @@ class Device:
         outcomes = [*self.merge_lines(guest), *self.merge_coupons(guest), *self.merge_addresses(guest)]
         expected = [change for change in outcomes if change[1] != "kept"]
         reply = send("POST", "/merges", self.token, {"guest_token": guest.token})[1]
-        listed = [tuple(c[f] for f in ["about", "reason", *FIELDS[c["about"]]]) for c in reply["merge"]["changes"]]
+        listed = [tuple(c.get(f) for f in ["about", "reason", *FIELDS[c["about"]]]) for c in reply["merge"]["changes"]]
         assert sorted(listed) == sorted(expected), (listed, expected)
         assert not reply["is_repeat"] and reply["cart"] == self.check()
         return reply["merge"]
@@ -264,7 +342,7 @@ with server(), server(PORT + 1):
         account = Device(log_in("/sign-up", f"shopper{n}"))
         guests, merged = [Device(new_guest()) for _ in range(5)], {}
         while guests:
-            for _ in range(32):
+            for _ in range(48):
                 rng.choice([account] + guests).act()
             guest = guests.pop()
             merged[guest.token] = account.merge(guest)
@@ -277,6 +355,8 @@ with server(), server(PORT + 1):
             assert repeat == {"is_repeat": True, "merge": merged[token], "cart": account.check()}
 
     common = {"added", "combined", "stays_removed"}
-    assert reasons["line"] == common | {"limited", "item_gone", "fewer_items"}, reasons
+    assert reasons["line"] == common | {"limited", "item_gone", "fewer_items", "does_not_fit", "replaced"}, reasons
     assert reasons["coupon"] == common | {"expired", "not_combinable"}, reasons
     assert reasons["address"] == common, reasons
+    refusals = {"more_add_ons_than_items", "over_limit", "does_not_fit", "group_full"}
+    assert seen == refusals | {None, "cut by lowering", "cut by replacing"}, seen
