@@ -2,7 +2,6 @@
 // time, so a cart may hold lines that no longer keep to them.
 import ./lines { Item, LineKey, Lines }
 import ./products { Categories, Code }
-import ./ticks { Tick }
 
 // Each of these is by product.
 pub data Terms {
@@ -22,47 +21,54 @@ pub fn Terms.is_unfit(self, key: LineKey) -> Bool {
 pub data Group { item: Item, name: Text }
 
 pub fn Terms.group_of(self, key: LineKey) -> Group? {
-  Group { item: try key.parent, name: try @groups.get(key.item.product) }
-}
-
-pub fn Terms.is_in(self, key: LineKey, group: Group) -> Bool {
-  claim result == (@group_of(key) == group)
-
-  key.parent == group.item and @groups.get(key.item.product) == group.name
+  name = try @groups.get(key.item.product)
+  Group { item: try key.parent, name }
 }
 
 pub fn Terms.are_alternatives(self, key: LineKey, other: LineKey) -> Bool {
-  @group_of(key) is some(group) and @is_in(other, group)
+  @group_of(key) is some(group) and @group_of(other) == group
+}
+
+// Each group's units in a cart. They're counted once, since a group may have hundreds of lines.
+pub data Totals { by_group: Map<Group, Int> = Map() }
+
+pub fn Terms.totals(self, lines: Lines) -> Totals {
+  claim result.are_of(lines, self)
+
+  var totals = Totals {}
+  for key, line in lines.by_key {
+    if @group_of(key) is some(group) { totals.add(group, line.quantity) }
+  }
+
+  totals
+}
+
+pub fn Totals.of(self, group: Group) -> Int { @by_group.get(group) else 0 }
+
+pub fn Totals.add(edit self, group: Group, units: Int) {
+  @by_group.get_or_insert(group, 0) += units
 }
 
 // How many of the item's units have no add-on of this group. It's negative if the group outnumbers
 // the item.
-pub fn Terms.room(self, lines: Lines, group: Group) -> Int {
-  claim result == lines.quantity(LineKey { item: group.item }) - @total(lines, group)
-
-  var units = 0
-  for key, line in lines.by_key {
-    if @is_in(key, group) { units += line.quantity }
-  }
-
-  lines.quantity(LineKey { item: group.item }) - units
+pub fn Totals.room(self, lines: Lines, group: Group) -> Int {
+  lines.quantity(LineKey { item: group.item }) - @of(group)
 }
 
-pub fn Terms.is_over_group(self, lines: Lines, key: LineKey) -> Bool {
-  @group_of(key) is some(group) and @room(lines, group) < 0
+pub fn Terms.is_over_group(self, lines: Lines, totals: Totals, key: LineKey) -> Bool {
+  @group_of(key) is some(group) and totals.room(lines, group) < 0
 }
 
-// Returns the line of `of`'s group that was added last.
-pub fn Terms.latest_alternative(self, lines: Lines, of: LineKey) -> LineKey? {
-  group = try @group_of(of)
-  var found: (read LineKey, Tick)? = none
+// Returns each group's line that was added last.
+pub fn Terms.latest_lines(self, lines: Lines) -> Map<Group, LineKey> {
+  var latest = Map<Group, LineKey>()
   for key, line in lines.by_key {
-    if @is_in(key, group) and not (found is some((_, added)) and added > line.added) {
-      found = (key, line.added)
-    }
+    group = @group_of(key) else continue
+    if latest.get(group) is some(other) and lines.by_key[other].added > line.added { continue }
+    latest[group] = key
   }
 
-  found.map(best => copy best.0)
+  latest
 }
 
 // ## The terms of the claims
@@ -77,5 +83,9 @@ pub spec fn Terms.are_kept_by(self, lines: Lines) -> Bool {
 // A group's units, over all sellers and personalizations.
 pub spec fn Terms.total(self, lines: Lines, group: Group) -> Int {
   lines.by_key.entry_list()
-    .sum(entry => if @is_in(entry.key, group) { Int(entry.value.quantity) } else { 0 })
+    .sum(entry => if @group_of(entry.key) == group { Int(entry.value.quantity) } else { 0 })
+}
+
+pub spec fn Totals.are_of(self, lines: Lines, terms: Terms) -> Bool {
+  every group: Group { @of(group) == terms.total(lines, group) }
 }

@@ -39,6 +39,7 @@ pub data AddressView { id: Text, address: Address }
 pub fn show(edit tx: Tx, cart: Cart) -> CartView {
   known = catalog.load(edit tx, [cart])
   terms = known.add_on_terms()
+  totals = terms.totals(cart.lines)
   subtotal_cents = known.subtotal_cents(cart.lines)
   (held, now) = (known.terms_of(cart.coupons), Clock.now())
   applied = coupons.best(held.filter(coupon => not coupon.has_expired(now)), subtotal_cents)
@@ -58,7 +59,7 @@ pub fn show(edit tx: Tx, cart: Cart) -> CartView {
         is_over_limit: product.purchase_limit is some(limit)
           and cart.lines.units_of(product.id) > limit,
         is_unfit: terms.is_unfit(key),
-        is_over_group: terms.is_over_group(cart.lines, key),
+        is_over_group: terms.is_over_group(cart.lines, totals, key),
       }
     }),
     coupons: held.map(coupon => CouponView {

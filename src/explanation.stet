@@ -46,6 +46,7 @@ pub fn of_lines(
     }
   }
 
+  latest = from.terms.latest_lines(merged.lines)
   merged.reasons.filter_map((key, reason) => {
     (saved_quantity, guest_quantity) = (from.saved.quantity(key), from.guest.quantity(key))
     quantity = merged.lines.quantity(key)
@@ -67,8 +68,7 @@ pub fn of_lines(
       :fewer_items => "{cut}, to match its item's quantity"
       :does_not_fit => "{cut}, because it doesn't fit that item"
       :replaced => {
-        chosen =
-          from.terms.latest_alternative(merged.lines, key) else panic("an alternative was kept")
+        chosen = latest[from.terms.group_of(key) else panic("only a group replaces")]
         replaced_by = carts.line_id(chosen)
         "{cut}, because {describe_item(chosen.item, known)} was chosen later"
       }

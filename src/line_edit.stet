@@ -32,10 +32,13 @@ fn Edit.draft(self, before: Lines) -> Lines {
   earliest_first = after.by_key.keys()
     .filter(key => @may_cut(before, key))
     .sorted_by(key => before.by_key[key].added)
+  var totals = @terms.totals(after)
   for key in earliest_first {
-    if @terms.group_of(key) is some(group) {
-      excess = -@terms.room(after, group)
-      if excess > 0 { after.cut_add_on(key, min(excess, after.quantity(key))) }
+    group = @terms.group_of(key) else continue
+    units = min(-totals.room(after, group), after.quantity(key))
+    if units > 0 {
+      after.cut_add_on(key, units)
+      totals.add(group, -units)
     }
   }
 
@@ -56,6 +59,6 @@ fn Edit.refusal(self, after: Lines) -> Refusal? {
   if @limit is some(most) and after.units_of(@key.item.product) > most { return :over_limit }
   if after.by_key.size > max_lines { return :cart_full }
   if @terms.is_unfit(@key) { return :does_not_fit }
-  if @terms.is_over_group(after, @key) { return :group_full }
+  if @terms.is_over_group(after, @terms.totals(after), @key) { return :group_full }
   none
 }

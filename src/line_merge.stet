@@ -1,7 +1,7 @@
 // Merges two carts' lines, and says why each ended up as it did.
 part proofs/merging_again
 
-import ./add_ons { Group, Terms }
+import ./add_ons { Terms, Totals }
 import ./lines { Line, LineKey, Lines }
 import ./products { Units }
 import ./ticks { History, Tick }
@@ -25,7 +25,7 @@ pub type Reason =
   | does_not_fit
   | replaced
 
-pub data Merged { lines: Lines, reasons: Map<LineKey, Reason> }
+pub data Merged { lines: Lines, reasons: Map<LineKey, Reason>, totals: Totals = Totals {} }
 
 pub fn merge(from: Sources) -> Merged {
   // No line gets more than the larger of its two quantities.
@@ -118,9 +118,10 @@ fn Merged.settle(edit self, from: Sources, key: LineKey) {
     @reasons.has(other) == (other == key or (old @reasons).has(other))
   }
 
-  (quantity, reason) = from.decide(@lines, key)
+  (quantity, reason) = from.decide(@lines, @totals, key)
   if quantity > 0 {
     @lines.insert(key, Line { quantity, added: from.history(key).last_added() })
+    if from.terms.group_of(key) is some(group) { @totals.add(group, quantity) }
   }
 
   @reasons[key] = reason
@@ -128,7 +129,7 @@ fn Merged.settle(edit self, from: Sources, key: LineKey) {
 
 // Returns a line's quantity, given the lines that are settled already. Its reason is the last cut
 // that lowered it.
-fn Sources.decide(self, settled: Lines, key: LineKey) -> (Units, Reason) {
+fn Sources.decide(self, settled: Lines, totals: Totals, key: LineKey) -> (Units, Reason) {
   if @history(key).stays_removed() { return (0, :stays_removed) }
 
   (in_saved, in_guest) = (@saved.quantity(key), @guest.quantity(key))
@@ -149,7 +150,7 @@ fn Sources.decide(self, settled: Lines, key: LineKey) -> (Units, Reason) {
 
   if @terms.is_unfit(key) { return (0, :does_not_fit) }
   if @terms.group_of(key) is some(group) {
-    room = @terms.room(settled, group)
+    room = totals.room(settled, group)
     if room < quantity { (quantity, reason) = (room, :replaced) }
   }
 
@@ -228,7 +229,7 @@ spec fn Sources.gave_way(self, merged: Lines, key: LineKey) -> Bool {
   @terms.group_of(key) is some(group)
     and @terms.total(merged, group) == merged.quantity(LineKey { item: group.item })
     and every other, _ in merged.by_key {
-      if @terms.is_in(other, group) { not @is_ahead(key, other) }
+      if @terms.group_of(other) == group { not @is_ahead(key, other) }
     }
 }
 
@@ -257,6 +258,7 @@ spec fn Merged.is_right_so_far(self, from: Sources) -> Bool {
     })
     and @serves_in_turn(from)
     and from.terms.are_kept_by(@lines)
+    and @totals.are_of(@lines, from.terms)
     and (every key, _ in @reasons {
       if key.parent is some(item) { @reasons.has(LineKey { item }) }
     })
