@@ -64,6 +64,15 @@ data WantedLine is Json {
 }
 
 fn set_line(shopper: Editor, edit tx: Tx, wanted: WantedLine) -> CartView {
+  // Every add-on that's cut to nothing is remembered as this shopper's removal.
+  claim if succeeds { removals.record returned _ }
+  claim before removals.record(_, owner, subjects, _) {
+    owner.id == shopper.owner().id
+      and any Edit.apply(_, held) returned left {
+        subjects == held.by_key.keys().filter(key => not left.by_key.has(key)).map(carts.line_id)
+      }
+  }
+
   saved = carts.update(edit tx, shopper.owner(), (same, cart, now) => {
     known = catalog.load_for_edit(edit same, cart.lines, wanted.product)
     product = known.products.get(wanted.product)

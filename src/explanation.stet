@@ -1,6 +1,7 @@
 // What a merge did, in fields for programs and in a sentence for shoppers and support agents. It's
 // saved as it was given, so later changes to the catalog don't alter it.
 import json { Json }
+import ./add_ons { Terms }
 import ./address_merge
 import ./addresses { Address, Entered }
 import ./carts
@@ -8,7 +9,7 @@ import ./catalog { Catalog }
 import ./coupon_merge { Candidate }
 import ./coupons { Coupon }
 import ./line_merge
-import ./lines { Item, LineKey }
+import ./lines { Item, LineKey, Lines }
 
 pub data Explanation { changes: List<Change> }
 pub Explanation is Json { is_saved = true }
@@ -70,6 +71,10 @@ pub fn of_lines(
       :replaced => {
         chosen = latest[from.terms.group_of(key) else panic("only a group replaces")]
         replaced_by = carts.line_id(chosen)
+        prove merged.lines.by_key.has(chosen)
+          and from.terms.are_alternatives(key, chosen)
+          and from.terms.is_latest(merged.lines, chosen)
+        prove is_latest_alternative(carts.line_id(chosen), key, from.terms, merged.lines)
         "{cut}, because {describe_item(chosen.item, known)} was chosen later"
       }
     }
@@ -101,6 +106,20 @@ spec fn Change.reports_line(
     and change.saved_quantity == from.saved.quantity(key)
     and change.guest_quantity == from.guest.quantity(key)
     and change.quantity == merged.lines.quantity(key)
+    and if change.reason is :replaced {
+      change.replaced_by is some(id) and is_latest_alternative(id, key, from.terms, merged.lines)
+    } else {
+      change.replaced_by is none
+    }
+}
+
+spec fn is_latest_alternative(id: Str, key: LineKey, terms: Terms, kept: Lines) -> Bool {
+  opaque
+  any chosen, _ in kept.by_key {
+    id == carts.line_id(chosen)
+      and terms.are_alternatives(key, chosen)
+      and terms.is_latest(kept, chosen)
+  }
 }
 
 fn describe_line(key: LineKey, known: Catalog) -> Text {

@@ -44,6 +44,17 @@ pub fn merge(from: Sources) -> Merged {
 
   claim from.terms.are_kept_by(result.lines)
 
+  // Choosing two warranties never leaves fewer items covered than either would have by itself.
+  claim every key: LineKey {
+    if from.terms.group_of(key) is some(group)
+        and not from.was_removed_last(key)
+        and not from.terms.is_unfit(key)
+        and not from.limit_is_used_up(result.lines, key) {
+      from.terms.total(result.lines, group)
+        >= min(from.larger(key), result.lines.quantity(LineKey { item: group.item }))
+    }
+  }
+
   claim every product, limit in from.limits { result.lines.total(product) <= limit }
   claim every key: LineKey {
     if from.was_removed_last(key) { not result.lines.by_key.has(key) }

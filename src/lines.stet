@@ -129,6 +129,12 @@ pub fn Lines.set_quantity(edit self, key: LineKey, quantity: Quantity, now: Tick
 pub fn Lines.cut_add_on(edit self, key: LineKey, units: Int) {
   require key.parent is not none and 0 <= units <= @quantity(key)
 
+  claim every other: LineKey {
+    @quantity(other) == (old self).quantity(other) - if other == key { units } else { 0 }
+  }
+
+  claim every other, line in @by_key { (old self).last_added(other) == line.added }
+
   left = @quantity(key) - units
   if left > 0 { @by_key[key].quantity = left } else { _ = @by_key.swap_remove(key) }
 }

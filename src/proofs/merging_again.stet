@@ -1,13 +1,23 @@
-// Why a second merge gives the first one's lines. If a line's quantity differed, its product's
-// limit would be used up, so another line would differ the opposite way. Each of the two would then
-// have been served before the other.
+// Why a second merge gives the first one's lines. Suppose that they agree on every line that's
+// ahead of this one. If one merge gave it less, its limit or its group would be used up there by
+// lines that are ahead of it, so the other merge would have no room for more.
 part of line_merge
 
+import ./sums
+
 spec fn Merged.is_merge_of(self, from: Sources) -> Bool {
-  @is_right_so_far(from)
+  (every key, line in @lines.by_key {
+    from.last_added(key) == line.added and not from.was_removed_last(key)
+  })
+    and (every key: LineKey { @lines.quantity(key) <= from.larger(key) })
     and (every key: LineKey {
-      if from.larger(key) > 0 { @reasons.has(key) }
+      if from.larger(key) > 0 {
+        @reasons.get(key) is some(reason) and from.explains(reason, @lines, key)
+      }
     })
+    and @serves_in_turn(from)
+    and from.terms.are_kept_by(@lines)
+    and (every product, limit in from.limits { @lines.total(product) <= limit })
 }
 
 spec fn are_two_merges(from: Sources, once: Merged, twice: Merged) -> Bool {
@@ -16,103 +26,72 @@ spec fn are_two_merges(from: Sources, once: Merged, twice: Merged) -> Bool {
     and twice.is_merge_of(Sources { ..from, saved: once.lines })
 }
 
-spec fn items_agree(once: Merged, twice: Merged) -> Bool {
-  every key: LineKey {
-    if key.parent is none { twice.lines.quantity(key) == once.lines.quantity(key) }
-  }
-}
-
 proof fn both_are_the_same(from: Sources, once: Merged, twice: Merged) {
   require are_two_merges(from, once, twice)
 
   claim twice.lines == once.lines
 
-  // Once the items agree, the same argument covers their add-ons.
-  prove every key: LineKey {
-    if key.parent is none { twice.lines.quantity(key) == once.lines.quantity(key) }
+  prove every key: LineKey { twice.lines.quantity(key) == once.lines.quantity(key) } by {
+    line_is_the_same(from, once, twice, key)
+  }
+}
+
+// This is smaller for a line that's ahead.
+spec fn Sources.rank(self, key: LineKey) -> Int {
+  (if key.parent is none { 0 } else { 1 << 65 })
+    + (1 << 63)
+    - if @last_added(key) is some(at) { Int(at) } else { 0 }
+}
+
+proof fn line_is_the_same(from: Sources, once: Merged, twice: Merged, key: LineKey) {
+  require are_two_merges(from, once, twice)
+  decreases from.rank(key)
+
+  claim twice.lines.quantity(key) == once.lines.quantity(key)
+
+  prove every other: LineKey {
+    if from.is_ahead(other, key) { twice.lines.quantity(other) == once.lines.quantity(other) }
   } by {
-    loses_nothing(from, once, twice, key)
-    gains_nothing(from, once, twice, key)
+    line_is_the_same(from, once, twice, other)
   }
-}
 
-proof fn loses_nothing(from: Sources, once: Merged, twice: Merged, key: LineKey) {
-  require are_two_merges(from, once, twice), key.parent is none or items_agree(once, twice)
-
-  claim twice.lines.quantity(key) >= once.lines.quantity(key)
-
+  again = Sources { ..from, saved: once.lines }
   if twice.lines.quantity(key) < once.lines.quantity(key) {
-    prove twice.reasons.get(key) == :limited
-    another_makes_up_for(twice.lines, once.lines, key)
-  }
-}
+    prove every other, _ in twice.lines.by_key {
+      if other != key and not again.is_ahead(key, other) { from.is_ahead(other, key) }
+    }
 
-proof fn gains_nothing(from: Sources, once: Merged, twice: Merged, key: LineKey) {
-  require are_two_merges(from, once, twice), key.parent is none or items_agree(once, twice)
-
-  claim twice.lines.quantity(key) <= once.lines.quantity(key)
-
-  if twice.lines.quantity(key) > once.lines.quantity(key) {
-    prove once.reasons.get(key) == :limited
-    another_makes_up_for(once.lines, twice.lines, key)
+    has_no_room_for_more(again, twice, once.lines, key)
+  } else if once.lines.quantity(key) < twice.lines.quantity(key) {
+    prove not from.was_removed_last(key)
     prove every other, _ in once.lines.by_key {
-      if other.item.product == key.item.product {
-        twice.lines.quantity(other) >= once.lines.quantity(other)
-      }
-    } by {
-      loses_nothing(from, once, twice, other)
-    }
-  }
-}
-
-// A cart that has less of one line, and no less of its product, has more of another line.
-proof fn another_makes_up_for(full: Lines, rival: Lines, key: LineKey) {
-  require full.quantity(key) < rival.quantity(key)
-  require full.total(key.item.product) >= rival.total(key.item.product)
-
-  claim any other, line in full.by_key {
-    other.item.product == key.item.product and line.quantity > rival.quantity(other)
-  }
-
-  if is_within(full.by_key.entry_list(), rival.by_key.entry_list(), key.item.product) {
-    totals_differ_as_much(full.by_key.entry_list(), rival.by_key.entry_list(), key)
-  }
-}
-
-type Entry = MapEntry<LineKey, Line>
-
-spec fn units_in(entries: [Entry], key: LineKey) -> Int { map_get(entries, key)?.quantity else 0 }
-
-spec fn share(entry: Entry, product: Str) -> Int {
-  if entry.key.item.product == product { Int(entry.value.quantity) } else { 0 }
-}
-
-spec fn is_within(less: [Entry], more: [Entry], product: Str) -> Bool {
-  every entry in less { share(entry, product) <= units_in(more, entry.key) }
-}
-
-proof fn totals_differ_as_much(less: [Entry], more: [Entry], key: LineKey) {
-  require less.all_distinct(entry => entry.key), more.all_distinct(entry => entry.key)
-  require is_within(less, more, key.item.product)
-
-  claim more.sum(entry => share(entry, key.item.product))
-      - less.sum(entry => share(entry, key.item.product))
-    >= units_in(more, key) - units_in(less, key)
-
-  if less.last() is some(last) {
-    rest = map_without_key(more, last.key)
-    map_sum_without(more, last.key, entry => share(entry, key.item.product))
-    prove every other: LineKey {
-      units_in(rest, other) == if other == last.key { 0 } else { units_in(more, other) }
+      if other != key and not from.is_ahead(key, other) { from.is_ahead(other, key) }
     }
 
-    prove units_in(less, key)
-      == if key == last.key {
-        Int(last.value.quantity)
-      } else {
-        units_in(less[..less.size - 1], key)
-      }
+    has_no_room_for_more(from, once, twice.lines, key)
+  }
+}
 
-    totals_differ_as_much(less[..less.size - 1], rest, key)
+// No cart that keeps the rules has more of a line, unless it has less of one that isn't behind it.
+proof fn has_no_room_for_more(from: Sources, merged: Merged, rival: Lines, key: LineKey) {
+  require merged.is_merge_of(from), from.terms.are_kept_by(rival)
+  require every product, limit in from.limits { rival.total(product) <= limit }
+  require rival.quantity(key) <= from.larger(key), not from.was_removed_last(key)
+  require if key.parent is some(item) {
+    rival.quantity(LineKey { item }) == merged.lines.quantity(LineKey { item })
+  }
+
+  require every other, line in merged.lines.by_key {
+    if not from.is_ahead(key, other) { line.quantity <= rival.quantity(other) }
+  }
+
+  claim rival.quantity(key) <= merged.lines.quantity(key)
+
+  if merged.reasons.get(key) == :limited {
+    sums.differ_as_much(merged.lines, rival, other => other.item.product == key.item.product, key)
+  } else if from.larger(key) > 0
+      and merged.reasons.get(key) == :replaced
+      and from.terms.group_of(key) is some(group) {
+    sums.differ_as_much(merged.lines, rival, other => from.terms.group_of(other) == group, key)
   }
 }
