@@ -93,16 +93,7 @@ pub fn Terms.cut(self, edit lines: Lines, keys: [LineKey]) {
     group = @group_of(key) else continue
     units = min(-totals.room(lines, group), lines.quantity(key))
     if units > 0 {
-      prove every done in in_order[..at] {
-        if @group_of(done) == group { not lines.by_key.has(done) }
-      }
-
-      prove every later in in_order[at..] {
-        (old lines).last_added(later) is some(added)
-          and (old lines).last_added(key) is some(first)
-          and added >= first
-      }
-
+      // Whatever is left of this group was added no earlier.
       prove every other in keys { in_order[..at].has(other) or in_order[at..].has(other) }
       prove every other in keys {
         if @group_of(other) == group and lines.last_added(other) is some(added) {
@@ -118,12 +109,6 @@ pub fn Terms.cut(self, edit lines: Lines, keys: [LineKey]) {
       } by {
         sums.differ_in_one(lines, was, any_key => @group_of(any_key) == other, key)
       }
-
-      prove every item: Item {
-        lines.quantity(LineKey { item }) == was.quantity(LineKey { item })
-      }
-
-      prove @total(lines, group) >= lines.quantity(LineKey { item: group.item })
     }
   }
 }

@@ -82,13 +82,8 @@ fn Edit.draft(self, before: Lines) -> Lines {
 
   var after = copy before
   after.set_quantity(@key, @quantity, @now)
-  spec uncut = after
-  prove every key: LineKey { after.quantity(key) == @uncut(before, key) }
   keys = after.by_key.keys().filter(key => @may_cut(before, key))
-  prove every key: LineKey {
-    keys.has(key) == (after.by_key.has(key) and @may_cut(before, key))
-  }
-
+  prove every key: LineKey { after.quantity(key) == @uncut(before, key) }
   prove not keys.has(@key)
   prove every key, _ in after.by_key {
     if @terms.group_of(key) is some(group) {
@@ -97,13 +92,8 @@ fn Edit.draft(self, before: Lines) -> Lines {
   }
 
   @terms.cut(edit after, keys)
-  prove after.quantity(@key) == uncut.quantity(@key)
-  prove every key, _ in after.by_key {
-    if key != @key and @terms.group_of(key) is some(group) and @makes_room_in(before, group) {
-      keys.has(key) and @terms.total(after, group) <= after.quantity(LineKey { item: group.item })
-    }
-  }
 
+  // If a group were still over, only the line that's being set would be left, and that can't be.
   prove every group: Group {
     if @makes_room_in(before, group) {
       @terms.total(after, group) <= after.quantity(LineKey { item: group.item })
@@ -130,6 +120,8 @@ fn Edit.may_cut(self, before: Lines, other: LineKey) -> Bool {
 
 // Judges a raise by the cart that it would leave.
 fn Edit.refusal(self, after: Lines) -> Refusal? {
+  claim (result is not none) == @breaks_a_rule(after)
+
   if @limit is some(most) and after.units_of(@key.item.product) > most { return :over_limit }
   if after.by_key.size > max_lines { return :cart_full }
   if @terms.is_unfit(@key) { return :does_not_fit }

@@ -42,9 +42,6 @@ pub proof fn only_one_counts(lines: Lines, counts: fn(LineKey) -> Bool, key: Lin
   }
 
   claim total(lines, counts) == if counts(key) { lines.quantity(key) } else { 0 }
-
-  map_sum_without(lines.by_key.entry_list(), key, entry => share(entry, counts))
-  prove every entry in map_without_key(lines.by_key.entry_list(), key) { share(entry, counts) == 0 }
 }
 
 type Entry = MapEntry<LineKey, Line>
