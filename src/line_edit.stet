@@ -53,7 +53,12 @@ pub fn Edit.apply(self, before: Lines) -> Lines {
 
 // Returns the cart that this would leave, with the line set and any alternatives cut.
 fn Edit.draft(self, before: Lines) -> Lines {
-  claim fails == (@key.parent is some(item) and @quantity > before.quantity(LineKey { item }))
+  claim if @key.parent is some(item) and @quantity > before.quantity(LineKey { item }) {
+    fails Refusal.more_add_ons_than_items
+  } else {
+    succeeds
+  }
+
   claim if succeeds { result.quantity(@key) == @quantity }
 
   // Raising a quantity counts as adding that line, and nothing else does.

@@ -87,7 +87,11 @@ pub fn Lines.set_quantity(edit self, key: LineKey, quantity: Quantity, now: Tick
   claim if succeeds { @quantity(key) == quantity } else { identical(self, old self) }
 
   // It's refused only for going past the line's item.
-  claim fails == (key.parent is some(item) and quantity > (old self).quantity(LineKey { item }))
+  claim if key.parent is some(item) and quantity > (old self).quantity(LineKey { item }) {
+    fails Refusal.more_add_ons_than_items
+  } else {
+    succeeds
+  }
 
   // Raising a quantity counts as adding that line, and nothing else does.
   claim every other: LineKey {
