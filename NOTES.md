@@ -1,7 +1,7 @@
 # Notes
 
 ## Open questions
-- **Should an adding that an earlier merge left out count as choosing that add-on later?** Here it doesn't: a merge orders lines by the times in its two carts, as it always has for limits. Say that I add W2 on my laptop, W3 on my phone, and W2 again in my account, where a merge leaves it out. If the laptop's and the phone's carts are merged after that, W3 replaces W2. Counting it would also change which line gets a limit.
+None.
 
 ## Rules that must always hold
 1. A line that's in both of my carts gets the larger quantity, never the sum. I lose nothing unless another rule takes it.
