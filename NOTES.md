@@ -1,7 +1,7 @@
 # Notes
 
 ## Open questions
-None.
+- **What should a swap do with an add-on that doesn't fit the new item?** The ticket doesn't say. Moving it would break rule 11 and dropping it would break rule 13, so here the swap gets 422 `does_not_fit`, and the shopper can remove the add-on first. That goes for any different product, even if changed terms had already left the add-on unfit. Changing only the seller or the personalization is allowed, as it is for a limit, and an unfit add-on then moves and stays flagged.
 
 ## Rules that must always hold
 1. A line that's in both of my carts gets the larger quantity, never the sum. I lose nothing unless another rule takes it.
@@ -16,6 +16,8 @@ None.
 10. Different house numbers or street names are never folded together, unless they can be read as the same initials. A lone letter is always an initial, and a spelling that fits two streets may be taken for either, even as I respell one address several times.
 11. After a merge, every add-on fits its item, and no group outnumbers its item. No edit breaks that in a cart that kept it.
 12. A merge takes an add-on away for an alternative only if alternatives that I added later cover all of the item's other units in the merged cart. It never takes both warranties because I chose two.
+13. A swap never loses me a unit or an add-on, and never changes my other lines.
+14. A refused swap changes nothing, in my cart or in any later merge.
 
 ## Other rules
 - Personalizations match apart from spaces at the ends and how accents are encoded. Case counts.
@@ -29,6 +31,9 @@ None.
 - With `replace`, the group's other lines on that item are cut as far as needed, the earliest added first, even if the quantity isn't raised. The purchase limit and the cart's size are judged after the cuts. A refused edit cuts nothing.
 - Lowering an item lowers each of its add-ons to the new quantity, and then cuts each group to it, the earliest added first. Raising an item, or setting it as it is, cuts nothing.
 - An add-on that an edit cuts to nothing counts as removed by the shopper.
+- A swap's old lines count as removed by the shopper, and its new ones as added now: the item first, and then its add-ons in the order that they had. Swapping an item for itself is neither, and personalizations match as they do anywhere else.
+- A swap is refused by the first of these that applies: 400, 404, `unknown_product`, `wrong_kind`, `already_in_cart`, `over_limit` and `does_not_fit`. The last two apply only if the product is a different one.
+- A swap changes no add-on's units, so it's never refused for an add-on's limit, a group or the cart's size. A group that outnumbers its item moves whole, and stays flagged.
 - Changing a product changes no cart. Its lines say `is_unfit` or `is_over_group`, and are still charged for. An unfit line counts toward its group until it's removed or a merge leaves it out.
 - A merge applies the terms of that moment to both carts' lines. It serves add-ons one at a time, the one added last first. Each starts from its larger quantity, and is cut by a removal, by its item's units, by not fitting, by what its group has left and by what its limit has left, in that order. It uses up only what it finally gets, and its reason is the last cut that lowered it.
 - Removing an item also counts as removing the add-ons that it had in that cart, so they don't come back when the item is added again.
