@@ -117,6 +117,7 @@ fn line_error(refusal: Refusal) -> error.Error {
     :does_not_fit => error.new(422, "That add-on doesn't fit this item.", code: "does_not_fit")
     :group_full =>
       error.conflict("With its alternatives, that would outnumber the item.", code: "group_full")
+    :already_in_cart => error.conflict("The cart already has that item.", code: "already_in_cart")
   }
 }
 

@@ -39,6 +39,10 @@ pub fn Lines.quantity(self, key: LineKey) -> Units { @by_key.get(key)?.quantity 
 
 pub fn Lines.last_added(self, key: LineKey) -> Tick? { @by_key.get(key)?.added }
 
+pub fn Lines.add_ons_of(self, item: Item) -> List<LineKey> {
+  @by_key.keys().filter(key => key.parent == item)
+}
+
 // Returns the items by product, seller and personalization, each followed by its add-ons.
 pub fn Lines.keys_in_order(self) -> List<LineKey> {
   @by_key.keys()
@@ -62,7 +66,7 @@ pub fn Lines.units_of(self, product: Str) -> Int {
   units
 }
 
-// Adds a line that was saved or merged. An item has to go in before its add-ons.
+// Adds a line that was saved, merged or swapped. An item has to go in before its add-ons.
 pub fn Lines.insert(edit self, key: LineKey, line: Line) {
   require not @by_key.has(key)
   require if key.parent is some(item) { line.quantity <= @quantity(LineKey { item }) }
@@ -80,7 +84,7 @@ pub fn Lines.insert(edit self, key: LineKey, line: Line) {
   @by_key[key] = line
 }
 
-pub type Refusal = more_add_ons_than_items | over_limit | cart_full | does_not_fit | group_full
+pub type Refusal = more_add_ons_than_items | over_limit | cart_full | does_not_fit | group_full | already_in_cart
 
 // An item's add-ons are lowered with it. line_edit.stet applies the merchandisers' terms.
 pub fn Lines.set_quantity(edit self, key: LineKey, quantity: Quantity, now: Tick) {
