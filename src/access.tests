@@ -28,6 +28,7 @@ fn set_up_shopper(name: Str) -> Customer {
   }
 
   _ = (shop.merge(shopper, merged), shop.merge(shopper, shop.new_guest("{name}_empty")))
+  _ = shop.swap_item(shopper, shop.id_of(shopper, "mug"), "mug", "bolt", name)
   _ = shopper.get("/merges?after={shopper.get("/merges?limit=1").text_at("next")}")
   Customer {
     people: [shopper, browsing.client],
@@ -46,6 +47,7 @@ test "each route keeps shoppers apart" {
     // A line's id is a hash of what's in it, so two shoppers who ask for the same engraving each
     // get a row of their own with the same id.
     :shared_input("PUT /cart/lines", "personalization"),
+    :shared_input("POST /cart/lines/:id/swap", "personalization"),
   ])
 }
 

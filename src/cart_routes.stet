@@ -13,6 +13,7 @@ import ./carts { Cart }
 import ./catalog
 import ./coupons { Coupon }
 import ./line_edit { Edit }
+import ./line_swap { Swap }
 import ./lines { Item, LineKey, Lines, Quantity, Refusal }
 import ./products { Code }
 import ./removals
@@ -26,6 +27,7 @@ pub fn add_routes(edit router: http.Router<Text>) {
     group.query("GET /cart", show_cart)
     group.change("PUT /cart/lines", set_line)
     group.change("DELETE /cart/lines/:id", remove_line)
+    group.change("POST /cart/lines/:id/swap", swap_item)
     group.change("PUT /cart/coupons/:code", add_coupon)
     group.change("DELETE /cart/coupons/:code", remove_coupon)
     group.change("PUT /cart/addresses", add_address)
@@ -75,8 +77,7 @@ fn set_line(shopper: Editor, edit tx: Tx, wanted: WantedLine) -> CartView {
 
   saved = carts.update(edit tx, shopper.owner(), (same, cart, now) => {
     known = catalog.load_for_edit(edit same, cart.lines, wanted.product)
-    product = known.products.get(wanted.product)
-      else fail error.new(422, "There's no such product.", code: "unknown_product")
+    product = known.products.get(wanted.product) else fail unknown_product()
     if (product.kind is :add_on) != (wanted.add_on_to is not none) {
       fail error.new(
         422,
@@ -106,6 +107,39 @@ fn set_line(shopper: Editor, edit tx: Tx, wanted: WantedLine) -> CartView {
   })
 
   cart_view.show(edit tx, saved)
+}
+
+data WantedItem is Json { product: Code, seller: Code, personalization: Personalization = "" }
+
+fn swap_item(shopper: Editor, edit tx: Tx, id: Str, wanted: WantedItem) -> CartView {
+  saved = carts.update(edit tx, shopper.owner(), (same, cart, now) => {
+    key = error.found(find_line(cart, id))
+    known = catalog.load_for_edit(edit same, cart.lines, wanted.product)
+    product = known.products.get(wanted.product) else fail unknown_product()
+    if key.parent is not none or product.kind is :add_on {
+      fail error.new(422, "Only an item can be swapped, and only for an item.", code: "wrong_kind")
+    }
+
+    change = Swap {
+      from: key.item,
+      to: Item(wanted.product, wanted.seller, wanted.personalization),
+      now,
+      later: carts.next_ticks(edit same, cart.lines.add_ons_of(key.item).size),
+      limit: product.purchase_limit,
+      terms: known.add_on_terms(),
+    }
+
+    swapped = change.apply(cart.lines) catch refusal { fail line_error(refusal) }
+    gone = cart.lines.by_key.keys().filter(other => not swapped.by_key.has(other))
+    removals.record(edit same, shopper.owner(), gone.map(carts.line_id), now)
+    cart.lines = swapped
+  })
+
+  cart_view.show(edit tx, saved)
+}
+
+fn unknown_product() -> error.Error {
+  error.new(422, "There's no such product.", code: "unknown_product")
 }
 
 fn line_error(refusal: Refusal) -> error.Error {

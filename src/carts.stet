@@ -68,6 +68,11 @@ pub fn update(
   cart
 }
 
+// Returns further ticks, earliest first, for an edit that adds several lines.
+pub fn next_ticks(edit tx: Tx, count: Int) -> List<Tick> {
+  tx.execute_all<Tick>("select nextval('tick') from generate_series(1, {count}::bigint) order by 1")
+}
+
 pub fn load(edit tx: Tx, owner: Owner) -> Cart {
   Cart {
     lines: load_lines(edit tx, owner),

@@ -84,7 +84,13 @@ pub fn Lines.insert(edit self, key: LineKey, line: Line) {
   @by_key[key] = line
 }
 
-pub type Refusal = more_add_ons_than_items | over_limit | cart_full | does_not_fit | group_full | already_in_cart
+pub type Refusal =
+  | more_add_ons_than_items
+  | over_limit
+  | cart_full
+  | does_not_fit
+  | group_full
+  | already_in_cart
 
 // An item's add-ons are lowered with it. line_edit.stet applies the merchandisers' terms.
 pub fn Lines.set_quantity(edit self, key: LineKey, quantity: Quantity, now: Tick) {

@@ -22,7 +22,8 @@ import ./merge_routes
 claim before carts.save(_, owner, _, _) inside db.change { carts.lock(_, owner) returned _ }
 
 fn add_routes(edit router: http.Router<Text>) {
-  // A write sets something to a value, so it's safe to send again without a key.
+  // A write sets something to a value or uses up what it names, so it's safe to send again without
+  // a key.
   router.ignore_idempotency_keys()
 
   account_routes.add_routes(edit router)

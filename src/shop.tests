@@ -110,6 +110,18 @@ pub fn put_add_on(shopper: TestClient, product: Str, quantity: Int, item_id: Str
   shopper.put("/cart/lines", line.put("add_on_to", item_id).finish())
 }
 
+pub fn swap_item(
+  shopper: TestClient,
+  id: Str,
+  product: Str,
+  seller: Str = "acme",
+  personalization: Str? = none,
+) -> Reply {
+  var item = json.object().put("product", product).put("seller", seller)
+  if personalization is some(text) { item = item.put("personalization", text) }
+  shopper.post("/cart/lines/{id}/swap", item.finish())
+}
+
 // The cart's lines, each like "2 mug".
 pub fn contents(shopper: TestClient) -> List<Text> {
   cart = shopper.get("/cart")
