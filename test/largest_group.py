@@ -1,11 +1,11 @@
 #!/usr/bin/env python3
-"""Edits and merges the largest groups of alternatives, with the longest texts and lists."""
+"""Edits, swaps and merges the largest groups of alternatives, with the longest texts and lists."""
 import time
 
 from harness import call, log_in, new_guest, ok, server
 
 ADD_ONS, UNITS, SHARE = 499, 9999, 20  # A cart's add-ons have SHARE units each.
-ITEM, LONG_TEXT = "p" * 64, "\N{WRAPPED PRESENT}" * 200
+ITEM, OTHER_ITEM, LONG_TEXT = "p" * 64, "q" * 64, "\N{WRAPPED PRESENT}" * 200
 CATEGORIES = [f"{n:064}" for n in range(20)]
 
 
@@ -30,7 +30,8 @@ def fill(token, products):
 with server():
     admin = log_in("/sign-in", "admin")
     terms = {"name": LONG_TEXT, "price_cents": 10**9, "purchase_limit": UNITS}
-    ok("PUT", f"/products/{ITEM}", admin, terms | {"kind": "item", "category": CATEGORIES[-1]})
+    for item in [ITEM, OTHER_ITEM]:
+        ok("PUT", f"/products/{item}", admin, terms | {"kind": "item", "category": CATEGORIES[-1]})
     products = [f"{n:064}" for n in range(2 * ADD_ONS)]
     for product in products:
         ok("PUT", f"/products/{product}", admin, terms | {"kind": "add_on", "group": "g" * 64, "fits": CATEGORIES})
@@ -49,7 +50,19 @@ with server():
     assert [change["reason"] for change in changes] == ["combined"] + ["added"] * ADD_ONS + ["replaced"] * ADD_ONS
     assert changes[1]["item"]["product"] == products[-1]
     assert {change["replaced_by"] for change in changes[-ADD_ONS:]} == {changes[1]["line_id"]}
-    assert len(timed("Showing the cart", "GET", "/cart", ann)["lines"]) == 500
+    cart = timed("Showing the cart", "GET", "/cart", ann)
+    assert len(cart["lines"]) == 500
+
+    # A full cart can swap its item, and swapping back gives the same cart, in the same order of adding.
+    swapped = cart
+    for product in [OTHER_ITEM, ITEM]:
+        to = {"product": product, "seller": "s" * 64, "personalization": LONG_TEXT}
+        swapped = timed("Swapping the item", "POST", f"/cart/lines/{swapped['lines'][0]['id']}/swap", ann, to)
+        assert [shown["product"] for shown in swapped["lines"]] == [product] + products[ADD_ONS:]
+    assert swapped == cart
+    lowered = ok("PUT", "/cart/lines", ann, line(ITEM, covered - 1))
+    assert [shown["quantity"] for shown in lowered["lines"][1:]] == [SHARE - 1] + [SHARE] * (ADD_ONS - 1)
+    ok("PUT", "/cart/lines", ann, line(ITEM, covered))
 
     # A full cart has no room for another line, unless it replaces one.
     switch = line(products[0], covered) | {"add_on_to": item_id}

@@ -42,6 +42,7 @@ rng = random.Random(1)
 clock = itertools.count(1)
 products, coupons = {}, {}  # Their terms as they are now.
 seen = set()  # How edits of lines have ended.
+swaps = set()  # And how swaps have.
 
 
 def send(method, path, token, body=None):
@@ -216,6 +217,31 @@ class Device:
             seen.add("cut by lowering" if len(line) == 1 else "cut by replacing")
         self.cart = after
 
+    def swap(self, line, to):
+        old = sorted(self.with_add_ons(line), key=lambda other: (len(other), self.cart[other][1]))
+        new = {(to, *other[1:]): (quantity(self.cart, other), next(clock)) for other in old}
+        after = {other: held for other, held in self.cart.items() if other not in old} | new
+
+        is_other_product = to[0] != line[0][0]
+        refusals = {
+            (422, "wrong_kind"): len(line) == 2 or to in ADD_ONS,
+            (409, "already_in_cart"): (to,) != line and (to,) in self.cart,
+            (409, "over_limit"): is_other_product and quantity(after, (to,)) > room_in_limit(after, (to,)),
+            (422, "does_not_fit"): is_other_product and to in ITEMS and any(map(is_unfit, new)),
+        }
+        expected = next((why for why in refusals if refusals[why]), (200, None))
+        body = dict(zip(["product", "seller", "personalization"], to))
+        status, reply = send("POST", f"/cart/lines/{self.ids[line]}/swap", self.token, body)
+        assert (status, reply.get("error")) == expected, (line, body, reply, expected)
+        swaps.add(expected[1] or ("itself" if (to,) == line else "product" if is_other_product else "same product"))
+        if status != 200 or (to,) == line:
+            return
+
+        assert keeps_terms(after) or not keeps_terms(self.cart), after
+        self.removals += [(gone, next(clock)) for gone in old]
+        self.additions += [(added, at) for added, (_, at) in new.items()]
+        self.cart = after
+
     def remove(self, line):
         assert send("DELETE", f"/cart/lines/{self.ids[line]}", self.token)[0] == 200
         for other in self.with_add_ons(line):
@@ -264,8 +290,13 @@ class Device:
             shown = send("PUT", "/cart/addresses", self.token, address)[1]["addresses"][-1]
             self.addresses[place] = (self.add(place), address["line1"], shown["id"])
 
+    def swap_something(self):
+        if self.cart:
+            line = rng.choice(list(self.cart))
+            self.swap(line[:1] if rng.random() < 0.9 else line, rng.choice(ITEMS * 3 + ADD_ONS[:1]))
+
     def act(self):
-        rng.choice([self.edit_lines] * 4 + [self.edit_coupons, self.edit_addresses])()
+        rng.choice([self.edit_lines] * 4 + [self.swap_something, self.edit_coupons, self.edit_addresses])()
         self.check()
 
     def add(self, thing):
@@ -342,7 +373,7 @@ with server(), server(PORT + 1):
         account = Device(log_in("/sign-up", f"shopper{n}"))
         guests, merged = [Device(new_guest()) for _ in range(5)], {}
         while guests:
-            for _ in range(48):
+            for _ in range(56):
                 rng.choice([account] + guests).act()
             guest = guests.pop()
             merged[guest.token] = account.merge(guest)
@@ -360,3 +391,4 @@ with server(), server(PORT + 1):
     assert reasons["address"] == common, reasons
     refusals = {"more_add_ons_than_items", "over_limit", "does_not_fit", "group_full"}
     assert seen == refusals | {None, "cut by lowering", "cut by replacing"}, seen
+    assert swaps == {"wrong_kind", "already_in_cart", "over_limit", "does_not_fit", "itself", "product", "same product"}, swaps
