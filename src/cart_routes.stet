@@ -112,19 +112,33 @@ fn set_line(shopper: Editor, edit tx: Tx, wanted: WantedLine) -> CartView {
 data WantedItem is Json { product: Code, seller: Code, personalization: Personalization = "" }
 
 fn swap_item(shopper: Editor, edit tx: Tx, id: Str, wanted: WantedItem) -> CartView {
+  // Just the lines that were swapped out are remembered as this shopper's removals.
+  claim if succeeds { removals.record returned _ }
+  claim before removals.record(_, owner, subjects, _) {
+    owner.id == shopper.owner().id
+      and any Swap.apply(_, held) returned left {
+        subjects == held.by_key.keys().filter(key => not left.by_key.has(key)).map(carts.line_id)
+      }
+  }
+
+  // A swap that's refused saves no removal and no cart.
+  claim before carts.save(_, _, _, cart) {
+    last Swap.apply returned left and identical(cart.lines, left)
+  }
+
   saved = carts.update(edit tx, shopper.owner(), (same, cart, now) => {
-    key = error.found(find_line(cart, id))
+    line = error.found(find_line(cart, id))
     known = catalog.load_for_edit(edit same, cart.lines, wanted.product)
     product = known.products.get(wanted.product) else fail unknown_product()
-    if key.parent is not none or product.kind is :add_on {
+    if line.parent is not none or product.kind is :add_on {
       fail error.new(422, "Only an item can be swapped, and only for an item.", code: "wrong_kind")
     }
 
     change = Swap {
-      from: key.item,
+      from: line.item,
       to: Item(wanted.product, wanted.seller, wanted.personalization),
       now,
-      later: carts.next_ticks(edit same, cart.lines.add_ons_of(key.item).size),
+      later: carts.next_ticks(edit same, cart.lines.add_ons_of(line.item).size),
       limit: product.purchase_limit,
       terms: known.add_on_terms(),
     }

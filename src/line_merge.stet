@@ -202,7 +202,7 @@ spec fn Sources.is_ahead(self, key: LineKey, other: LineKey) -> Bool {
   @last_added(key) is some(later) and @last_added(other) is some(earlier) and earlier < later
 }
 
-// Each edit has a tick of its own, and raises only one line.
+// Each line that an edit adds or raises gets a tick of its own.
 spec fn Sources.has_no_ties(self) -> Bool {
   every key: LineKey {
     every other: LineKey {
