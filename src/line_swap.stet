@@ -46,7 +46,7 @@ pub fn Swap.apply(self, before: Lines) -> Lines {
     }
   }
 
-  // Each new line is added now, and the add-ons keep their order, with no ties.
+  // The new item is added now, and then its add-ons, in the order that they had.
   claim if succeeds and @to != @from {
     result.last_added(LineKey { item: @to }) == @now and every key, line in result.by_key {
       if key.parent == @to { line.added > @now }
@@ -85,6 +85,7 @@ pub fn Swap.apply(self, before: Lines) -> Lines {
     sums.differ_as_much(after, with_both, key => @terms.group_of(key) == group, old_line)
   }
 
+  // Each of the new item's add-ons and groups came from the old one, so it keeps to the terms too.
   prove every key, _ in after.by_key {
     if key.parent == @to { before.by_key.has(moved_to(key, @from)) }
   }
@@ -133,6 +134,8 @@ fn Swap.move_add_ons(self, edit lines: Lines) {
   claim @keeps_totals(old lines, lines)
 
   in_order = lines.add_ons_of(@from).sorted_by(key => lines.by_key[key].added)
+
+  // Both lists are in order, and no add-on is missed.
   prove every i in 0..@later.size {
     every j in 0..i { @later[j] < @later[i] }
   }
@@ -225,7 +228,7 @@ fn Swap.has_ticks_for(self, lines: Lines) -> Bool {
 
 // ## The terms of the claims
 
-// No units are made or lost, and a group's only pass from the old item to the new one.
+// The new product has as many units, and a group's only pass between the two items.
 spec fn Swap.keeps_totals(self, before: Lines, after: Lines) -> Bool {
   after.total(@to.product) == before.total(@to.product) and every group: Group {
     if group.item == @to {
