@@ -109,7 +109,10 @@ fn set_line(shopper: Editor, edit tx: Tx, wanted: WantedLine) -> CartView {
   cart_view.show(edit tx, saved)
 }
 
-data WantedItem is Json { product: Code, seller: Code, personalization: Personalization = "" }
+// Postgres refuses a NUL too, but a swap's 400 has to come before its other refusals.
+type Storable = Personalization where not it.has(0), "can't have a NUL"
+
+data WantedItem is Json { product: Code, seller: Code, personalization: Storable = "" }
 
 fn swap_item(shopper: Editor, edit tx: Tx, id: Str, wanted: WantedItem) -> CartView {
   // Just the lines that were swapped out are remembered as this shopper's removals.

@@ -239,6 +239,7 @@ test "a swap gets the first refusal that applies, and changes nothing" {
 
     expect swap_item(ann, "none", "a b").status() == 400
     expect swap_item(ann, "none", "Mug", "acme", "x".repeat(201)).status() == 400
+    expect swap_item(ann, "none", "Mug", "acme", "a\u{0}b").status() == 400
     expect swap_item(anonymous(), small, "Mug").status() == 401
     expect ann.get("/cart").body == before.body and shop.total(ann) == 125900
   })
