@@ -1,11 +1,13 @@
 #!/usr/bin/env python3
 """Has a shopper use several devices at random, across two copies of the server, and compares each
 cart and explanation with a plain model of the rules. A merchandiser keeps changing the catalog."""
+import http.client
 import itertools
+import json
 import math
 import random
 
-from harness import PORT, call, log_in, new_guest, ok, server
+from harness import PORT, log_in, new_guest, ok, server
 
 # In the model, an item is (product, seller, personalization). A line is (item,), or for an add-on
 # (item, add-on). A cart maps each line to its quantity and when that was last raised.
@@ -43,10 +45,15 @@ clock = itertools.count(1)
 products, coupons = {}, {}  # Their terms as they are now.
 seen = set()  # How edits of lines have ended.
 swaps = set()  # And how swaps have.
+connections = [http.client.HTTPConnection("127.0.0.1", PORT + n, timeout=60) for n in range(2)]
 
 
 def send(method, path, token, body=None):
-    return call(method, path, token, body, port=PORT + rng.randrange(2))
+    connection = connections[rng.randrange(2)]
+    headers = {"Content-Type": "application/json", "Authorization": f"Bearer {token}"}
+    connection.request(method, path, None if body is None else json.dumps(body).encode(), headers)
+    with connection.getresponse() as reply:
+        return reply.status, json.load(reply)
 
 
 def quantity(cart, line):
