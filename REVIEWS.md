@@ -52,3 +52,44 @@ These known limits are settled already, and still behave as README.md says:
 - "S. Park", "S.P.A.R.K." and "Spark", entered in turn, leave only "Spark".
 - "12-MG Road" comes back after "12-M.G. Road" is removed.
 - W3 replaces a W2 that was chosen later, if an earlier merge left that W2 out.
+
+## 2027-01-08, a second review, of 4c201c9
+
+I looked where the first review didn't, and found three more bugs. None is in quantities or money. The code hasn't changed, so the first five still stand.
+
+### What I tried
+All of it was on the built program and Postgres.
+- 150 random histories, each with three guests open at once and terms that keep changing. Their 2,459 merges agreed with the shopper's last adding or removal in any merged cart, and with trying every set of coupons. Repeats and support got the first explanation.
+- Crashing Postgres 12 times and restarting it once, under eight shoppers who retried. Each of 2,286 merges happened once, and lost nothing.
+- The cleanup of 100,000 old guest carts, made by SQL, while 60 more were edited or merged. Each of those was kept whole or was gone. A saved cart and a guest's of 364 days stayed.
+- Opening a database that the first finished version, 6116cc2, had filled with carts, removals and an explanation.
+- Giving and taking roles, signing out, and support's search for odd names.
+- Some 55 more pairs of addresses, in several scripts, and carts of 100 addresses that are slow to compare.
+
+### Bugs, worst first
+Each address is for Ann Lee, Salem, US.
+
+1. **Nobody can take the admin role away.**
+   - Input: the first admin sends `PUT /accounts/:id/role` for eve, with `admin` and then with `shopper`.
+   - Right: eve is a shopper again. README.md lets an admin set an account's role, with no exception. Even if admins aren't meant to demote each other, an owner needs some way to undo a mistake, or to shut out someone who has left.
+   - Seen: 403 `outranked`. Eve gets the same for herself, and so does a new admin made by restarting with another ADMIN_NAME. She can still read others' explanations, set a price of 0 and make more admins. No route disables an account or changes its password.
+2. **A street's initials are taken for a whole word, so two streets are folded together.**
+   - Input: the account has "12 Court Road", and merges a guest's "12 C.T. Road".
+   - Right: two addresses, and `added`. Rule 10 folds different streets only if they can be read as the same initials, and "Court" can't be read as C.T. NOTES.md does match each of them with "Ct", but neither rule 10 nor the known limits allow for the two together.
+   - Seen: `combined`, and only "12 Court Road" is left. In one cart the second replaces the first, and removing "12 Court Road" keeps the guest's "12 C.T. Road" out. The same goes for "12 Street Road" and "12 S.T. Road".
+3. **A typeset hyphen in a postal code isn't ignored, so a removed address comes back.**
+   - Input: a guest enters "1 Oak St" with the postal code "97301\u20111234", whose non-breaking hyphen could be pasted from a web page. The account then enters it with "97301-1234", removes it, and merges.
+   - Right: no address, and `stays_removed`. NOTES.md says that hyphens in a postal code are ignored.
+   - Seen: the address is back, as `added`. If it isn't removed, the merge keeps two that look the same. Unicode's plain hyphen, \u2010, does that too.
+
+### For the owner to decide
+I saw each of these.
+
+- **Should a duplicate that was removed by hand take the other spelling with it?** On the version before initials matched, a guest enters "P.O. Box 5". The account then enters "PO Box 5" and "P.O. Box 5", and removes the second. After the upgrade, merging that guest leaves no address, and says that "PO Box 5" was removed. That follows rule 9, but it's the one that the shopper chose to keep.
+- **Should invisible characters count in an address?** "1 Oak St" with a left-to-right mark (\u200e) after it, as pasted text may have, is a second address, and comes back after the plain one is removed.
+- **Should Hindi initials match without their periods?** "एम.जी. रोड" and "एमजी रोड", which are M.G. Road and MG Road, stay two addresses, since the M is written with two letters.
+- **Should reading a cart have a rate limit?** A guest with 100 addresses, each field filled with "é.é.é.", read its cart over 32 connections. Another shopper's edits went from 5 ms to 570 ms.
+- **May a merge within the limits fail for its CPU time?** Two carts of 100 addresses, each field filled with the musical symbol U+1D160, got 500 on every try. The guest cart wasn't used up. Ordinary scripts passed, at the same size.
+- **Should `/healthz` say when the database is down?** It gave 200 while carts and products got 503.
+
+The known limit on look-alike addresses can be reached sooner than README.md says. I copied one removal by SQL. With a short address, a merge worked at 100,000 and got 500 at 500,000. With one whose five fields were 200 characters each, it got 500 at 100,000.
