@@ -18,6 +18,7 @@
 12. A merge takes an add-on away for an alternative only if alternatives that I added later cover all of the item's other units in the merged cart. It never takes both warranties because I chose two.
 13. A swap never loses me a unit or an add-on, and never changes my other lines.
 14. A refused swap changes nothing, in my cart or in any later merge.
+15. An admin can take any other account's role away, nobody else can, and there's always an admin left.
 
 ## Other rules
 - Personalizations match apart from spaces at the ends and how accents are encoded. Case counts.

@@ -8,5 +8,6 @@ limits src/main.stet
   // One file says which rows a statement can reach. Plain SQL can reach any (stet doc POSTGRES).
   only src/access may use server/tables
   only src/access may use http.any_owner
+  only src/access may use members.allowed_by_app
   only src/cleanup may use src/access.all_guest_carts
   nobody may use db.unchecked

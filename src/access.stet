@@ -8,6 +8,7 @@ import uuid
 import server/auth { Owner }
 import server/db { Tx }
 import server/http { SignedIn, Staff }
+import server/members
 import server/members_sql
 import server/rate
 import server/tables
@@ -61,7 +62,7 @@ fn check_role(staff: Staff<Text>, needed: Role) {
   if staff.role != Int(needed) and staff.role != Int(Role.admin) { fail error.forbidden() }
 }
 
-pub check Admin { pub staff: Staff<Text> }
+pub check Admin { staff: Staff<Text> }
 
 pub Admin is verbs.Caller<Text> {
   checks = ["admin"]
@@ -69,6 +70,15 @@ pub Admin is verbs.Caller<Text> {
     check_role(by, :admin)
     Admin { staff: by }
   }
+}
+
+// An admin may set any role but their own, so there's always one left. That holds when two demote
+// each other at once, since the library refuses a write whose caller was demoted before it's saved.
+pub fn Admin.permission_over(self, account_id: Str) -> members.Permission {
+  claim succeeds == (account_id != @staff.id)
+
+  if account_id == @staff.id { fail error.forbidden(code: "outranked") }
+  members.allowed_by_app()
 }
 
 pub check Merchandiser { staff: Staff<Text> }

@@ -33,5 +33,5 @@ fn sign_out(caller: SignedIn<Text>, request: Request) -> Response {
 data NewRole is Json { role: Role }
 
 fn set_role(admin: Admin, edit tx: Tx, id: Str, new: NewRole) {
-  members.set_role(edit tx, id, Int(new.role), members.as_staff(admin.staff), accounts)
+  members.set_role(edit tx, id, Int(new.role), admin.permission_over(id), accounts)
 }
