@@ -1,3 +1,4 @@
+import json
 import keys
 import server/db
 import server/scenarios
@@ -133,6 +134,46 @@ test "an address that's entered again after its removal is kept, in either spell
     _ = put_address(guest.client, in_salem("100 S.W. A St."))
     expect reasons(shop.merge(ann, guest)) == ["added"]
   })
+}
+
+// ## Street words that touch punctuation
+
+// Tries the pair both ways round.
+fn expect_one_address(first: Address, second: Address) {
+  with_shop(() => {
+    ann = sign_up("ann")
+    for (saved, entered) in [(first, second), (second, first)] {
+      (laptop, phone) = (new_guest(), new_guest())
+      for guest in [laptop, phone] { _ = put_address(guest.client, entered) }
+      id = put_address(ann, saved)
+      merged = shop.merge(ann, laptop)
+      expect reasons(merged) == ["combined"] and merged.int_at("cart.addresses.size") == 1
+      expect json.decode<Address>(merged.json_at("cart.addresses.0.address")) == saved
+
+      remove_address(ann, id)
+      expect reasons(shop.merge(ann, phone)) == ["stays_removed"] and streets(ann) == []
+    }
+  })
+}
+
+test "a street word counts as its abbreviation beside punctuation" {
+  (first, second) = each(
+    ("12 Oak St (Apartment 4)", "12 Oak St (Apt 4)"),
+    ("12 Oak St (Suite 4)", "12 Oak St (Ste 4)"),
+    ("12 Oak Street; Apt 4", "12 Oak St; Apt 4"),
+    ("12 Oak Street (rear)", "12 Oak Street(rear)"),
+    ("1 Oak St (D.R.I.V.E.)", "1 Oak St (DRIVE)"),
+  )
+  expect_one_address(in_salem(first), in_salem(second))
+}
+
+test "the punctuation still counts, and so does the rest of the address" {
+  (first, second) = each(
+    ("12 Oak St (Apartment 4)", "12 Oak St (Apt 5)"),
+    ("12 Oak St (Apt 4)", "12 Oak St Apt 4"),
+    ("12 Oak St (Courtyard)", "12 Oak St (Ctyard)"),
+  )
+  expect_treated_as(is_same: false, in_salem(first), in_salem(second))
 }
 
 // ## Initials that could be either of two streets
