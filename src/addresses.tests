@@ -62,6 +62,17 @@ test is_same_street {
   "1 N. A'ala St", "1 Na'ala St"             => false
   "1 (S. Park)", "1 (Spark)"                 => false
   "Unit A-B", "Unit AB"                      => false
+  "1 Oak St (Suite4)", "1 Oak St (Ste4)"     => false
+  "1 Oak St (Suite 4)", "1 Oak St [Ste 4]"   => false
+  "1 (Broad) Way", "1 (Brd) Way"             => false
+  "1 (S. Treet)", "1 (St)"                   => false
+}
+
+test "words are abbreviated only in the street" {
+  expect not are_duplicates(
+    Address { ..home, recipient: "Ann Lee-Lane" },
+    Address { ..home, recipient: "Ann Lee-Ln" },
+  )
 }
 
 test "initials don't run from one part of an address into the next" {
@@ -85,5 +96,10 @@ test "letters that are set apart don't match the word that they'd spell" (seed: 
 
 test "punctuation doesn't make an initial's period count" (seed: u64) {
   (a, same) = spellings.punctuated_pair(seed)
+  expect are_duplicates(a, same)
+}
+
+test "punctuation doesn't stop a street word from being abbreviated" (seed: u64) {
+  (a, same) = spellings.abbreviated_pair(seed)
   expect are_duplicates(a, same)
 }

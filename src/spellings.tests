@@ -71,6 +71,28 @@ pub fn punctuated_pair(seed: u64) -> (Address, Address) {
   (address(first), address(second))
 }
 
+const street_words: List<(Text, Text)> = [
+  ("Apartment", "Apt"), ("Avenue", "Ave"), ("Boulevard", "Blvd"), ("Court", "Ct"), ("Drive", "Dr"),
+  ("Lane", "Ln"), ("Road", "Rd"), ("Street", "St"), ("Suite", "Ste"),
+]
+
+const marks: List<Text> = ` .,#()[]<>;:!?"'/&*+|_-“”‘’«»–…、（`.char_list().map(mark => "{mark}")
+
+// One address, whose street has a word in full and then abbreviated, between any punctuation.
+pub fn abbreviated_pair(seed: u64) -> (Address, Address) {
+  var rng = random.new(seed)
+  var (first, second) = draw_parts(edit rng)
+  (word, short) = street_words[rng.below(street_words.size)]
+  neighbors = ["", pick(edit rng, words), pick(edit rng, letters)]
+  before = pick(edit rng, neighbors) + pick(edit rng, marks)
+  after = pick(edit rng, ["", "."]) + pick(edit rng, marks) + pick(edit rng, neighbors)
+
+  line = 1 + rng.below(2)
+  first[line] += before + pick(edit rng, [word, word.upper_ascii()]) + after
+  second[line] += before + short + after
+  (address(first), address(second))
+}
+
 // Two addresses, of which the second runs an ordinary word or a number into its neighbor.
 pub fn different_pair(seed: u64) -> (Address, Address) {
   var rng = random.new(seed)
