@@ -1,0 +1,94 @@
+// Removals that were saved before addresses were standardized. The ids and outlines here came from
+// the build that saved such rows.
+import keys
+import server/scenarios
+import server/test_db
+import ./shop { in_salem, new_guest, put_address, reasons, sign_up, streets, with_shop }
+
+with scenarios
+with Keys, keys.KeyChecks = shop.secrets()
+
+data Older { line1: Text, id: Text, outline: Text }
+
+const apartment = Older {
+  line1: "12 Oak St (Apartment 4)",
+  id: "73a965d9a132250116636c33d014d108",
+  outline: `{"all_breaks":[16798216],"characters":"a5caec3b92bc8eda7be00f07bebf5c40938af0ae3b907887dbf43a054bea2e2e","word_breaks":[16781832]}`,
+}
+
+const apt = Older {
+  line1: "12 Oak St (Apt 4)",
+  id: "07cccee2c660b3d84d02b0e7d5587197",
+  outline: `{"all_breaks":[283144],"characters":"41a936c9f4f10e7a52bd4e0d3ad99c52097214a13239b5dc1034cbdb3d3dc6bb","word_breaks":[266760]}`,
+}
+
+const o_neil = Older {
+  line1: "1 O’Neil St",
+  id: "12600d878d639ad938865d8c4945acdf",
+  outline: `{"all_breaks":[65800],"characters":"bc4063d013ba95f1de6b05c4ba6bbbca4df46a5bea1ca77a0e6b36c504071dac","word_breaks":[65800]}`,
+}
+
+const la_ne = Older {
+  line1: "1 (LA NE)",
+  id: "29a3468e0d94318e9882f07925a5a6a5",
+  outline: `{"all_breaks":[2312],"characters":"81ddc991d78f32c70da13f97342e68e9f2f69d660234cdfe2905f31004cbcdb0","word_breaks":[2056]}`,
+}
+
+const north_east = Older {
+  line1: "1 O’Neil Ave NE (Suite 4)",
+  id: "8afb7c6479018cd28be9d61705c473fd",
+  outline: `{"all_breaks":[136904968],"characters":"0afd7cf5bfc1fdf1d9a74cead453d5b8b6514c8186c1be5ca924ef2f9b5a0093","word_breaks":[134807816]}`,
+}
+
+fn Older.save_as_anns_removal(self) {
+  _ = shop.put_line(shop.sign_in("ann"), "mug", 1)  // This makes the cart's row.
+  gone = json.decode<Outline>(@outline)
+  with db.Pool = db.new_pool(), db.Db = test_db.of_scene() {
+    _ = db.execute("""
+      insert into {access.removals(shop.owner_of("ann"))} (subject, removed, outline)
+      values ({carts.outline_id(gone)}, nextval('tick'), {json.AsText(gone)})
+      """)
+  }
+}
+
+test "an older removal keeps out what it did, until that's entered again" {
+  (removal, line1): (Older, Text) = each(
+    (apartment, apartment.line1),
+    (o_neil, o_neil.line1),
+    (apartment, "12 oak st(APARTMENT #4)"),
+    (north_east, "1 O’Neil Avenue N.E. (Suite 4)"),
+    (la_ne, "1 (L.A. N.E.)"),
+  )
+  with_shop(() => {
+    (ann, laptop, phone) = (sign_up("ann"), new_guest(), new_guest())
+    _ = put_address(laptop.client, in_salem(line1))
+    removal.save_as_anns_removal()
+    _ = put_address(phone.client, in_salem(line1))
+
+    expect reasons(shop.merge(ann, laptop)) == ["stays_removed"] and streets(ann) == []
+    expect reasons(shop.merge(ann, phone)) == ["added"] and streets(ann) == [line1]
+  })
+}
+
+test "a spelling that fits two streets doesn't carry an older removal from one to the other" {
+  with_shop(() => {
+    (ann, guest) = (sign_up("ann"), new_guest())
+    _ = put_address(ann, in_salem("1 O’Neil Ave N.E. (Suite 4)"))
+    _ = put_address(guest.client, in_salem("1 O’Neil Ave N #E (Suite 4)"))
+    north_east.save_as_anns_removal()
+    expect reasons(shop.merge(ann, guest)) == ["stays_removed", "added"]
+  })
+}
+
+test "an address can still be removed by the id that it had" {
+  with_shop(() => {
+    guest = new_guest().client
+    for older in [apartment, apt, o_neil, la_ne, north_east] {
+      _ = put_address(guest, in_salem(older.line1))
+      shop.remove_address(guest, older.id)
+    }
+
+    _ = put_address(guest, in_salem("1 O’Neil Ave N.E. (Suite 4)"))
+    shop.remove_address(guest, north_east.id)
+  })
+}
