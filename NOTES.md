@@ -12,7 +12,7 @@
 6. A merge never leaves me with coupons that can't be combined, and keeps the ones that save me most.
 7. Every change is explained. Only I see my cart, and only I and support agents see the explanation.
 8. Writing initials with or without periods never gives me a second copy of an address, unless they're joined to a number or spell a word that's abbreviated, such as Lane.
-9. An address that I removed after I last entered it stays removed, in every spelling that matches the one I removed.
+9. An address that I removed after I last entered it stays removed, in every spelling that matches the one I removed. A removal that was stored under older rules for matching keeps out at least what it did then.
 10. Different house numbers or street names are never folded together, unless they can be read as the same initials. A lone letter is always an initial, and a spelling that fits two streets may be taken for either, even as I respell one address several times.
 11. After a merge, every add-on fits its item, and no group outnumbers its item. No edit breaks that in a cart that kept it.
 12. A merge takes an add-on away for an alternative only if alternatives that I added later cover all of the item's other units in the merged cart. It never takes both warranties because I chose two.
@@ -51,13 +51,14 @@
   - An initial may touch other punctuation, and a break just before such punctuation is overlooked. So "(P.O.)" matches "(PO)", "J.-P." matches "J-P", and "A.J.'s" matches "AJ's". Neither applies to a word with a digit, such as "12-A", or a name with an apostrophe, such as "O'Neil".
   - A comma, a # or the step to `line2` ends a run of initials, so "Ave N #E" isn't "Ave NE".
   - Every other break has to be in both addresses. "S. Park" isn't "Spark", "1.5" isn't "15", and "12 A" isn't "12A".
-  - In the street, Apartment, Avenue, Boulevard, Court, Drive, Lane, Road, Street and Suite count as Apt, Ave, Blvd, Ct, Dr, Ln, Rd, St and Ste. That comes before matching, and also applies to a whole run of initials that spells one, such as "D.R.I.V.E."
+  - In the street, Apartment, Avenue, Boulevard, Court, Drive, Lane, Road, Street and Suite count as Apt, Ave, Blvd, Ct, Dr, Ln, Rd, St and Ste, whatever punctuation or symbol touches them. That comes before matching, and also applies to a whole run of initials that spells one, such as "D.R.I.V.E."
   - In a postal code, spaces, periods, commas, # and hyphens are ignored.
 - A cart shows an address as it was last entered, even an older cart that holds two spellings. A merge keeps the saved spelling, unless that fits more of the two carts' addresses than the guest's does.
 - If a spelling fits several different addresses in a cart, as "S.P.A.R.K." fits "S. Park" and "Spark", it's taken for the one that was entered last, in that one's spelling. The others stay.
 - A removal takes only the spellings that it matches. So if "Spark" was removed last, a saved "S.P.A.R.K." stays removed, and the guest's "S. Park" is added.
 - An address keeps its id when it's respelled, unless its initials stand beside others or touch punctuation, as in "S.W. A" or "J.-P."
 - A removal that was saved before initials were matched holds against the spelling that was removed. Only a hash of it was kept, so the other spelling alone doesn't find it.
+- Likewise, an older removal of "(Apartment 4)" doesn't find "(Apt 4)" alone, though one of "(Apt 4)" finds both. And any removal holds against initials that used to match it, so one of "(LA NE)" keeps out "(L.A. N.E.)".
 - A product has one price, and sellers aren't checked.
 - Groups and categories are written like product ids, and case counts. Leaving one of a product's optional fields out, or sending null, clears it. A field that doesn't suit the `kind` that's sent gets `wrong_kind`, before that kind is compared with the stored one.
 - A product's kind can't change, and products and coupons aren't deleted.

@@ -176,6 +176,16 @@ test "the punctuation still counts, and so does the rest of the address" {
   expect_treated_as(is_same: false, in_salem(first), in_salem(second))
 }
 
+test "an id removes the address that it's shown with, though another once had it" {
+  (first, second) = each(("1 (L.A. N.E.)", "1 (L. Ane.)"), ("1 L.A. N.E.", "1 L, A, N, E"))
+  with_shop(() => {
+    guest = new_guest().client
+    _ = put_address(guest, in_salem(first))
+    remove_address(guest, put_address(guest, in_salem(second)))
+    expect streets(guest) == [first]
+  })
+}
+
 // ## Initials that could be either of two streets
 
 const s_park: Str = "100 S. Park Ave"

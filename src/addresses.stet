@@ -63,25 +63,90 @@ pub data AddressKey is Json {
   country: Text,
 }
 
-pub fn Address.key(self) -> AddressKey {
+pub fn Address.key(self) -> AddressKey { @standardized().key() }
+
+// Two addresses are duplicates if their outlines match.
+pub fn Address.outline(self) -> Outline { @standardized().outline() }
+
+// ## Standard spellings
+
+// An address's parts, with its street in one piece.
+data Wording {
+  recipient: Text,
+  street: Text,
+  city: Text,
+  region: Text,
+  postal_code: Text,
+  country: Text,
+}
+
+fn Address.as_typed(self) -> Wording {
+  Address { recipient, line1, line2, city, region, postal_code, country } = self
+  Wording { recipient, street: "{line1}, {line2}", city, region, postal_code, country }
+}
+
+fn Address.standardized(self) -> Wording {
+  var wording = @as_typed()
+  wording.street = wording.street.split_in(phrase_ends).map(abbreviate_at_punctuation).join(",")
+  wording
+}
+
+// Shortens the words in "(Suite 4)" or "(D.R.I.V.E.)". `key_by` does those that stand alone.
+fn abbreviate_at_punctuation(phrase: Str) -> Text {
+  if not phrase.chars.any(is_punctuation) { return phrase }
+
+  text = words_and_breaks(phrase).join("")
+  var written = "", rest = text[..]
+  while not rest.is_empty() {
+    (word, after) = unicode.split_prefix_where(rest, c => c != ' ' and not is_punctuation(c))
+    (gap, next) = unicode.split_prefix_where(after, c => c == ' ' or is_punctuation(c))
+    if abbreviation(word.replace(".", "")) is some(short) {
+      written.add(short)
+      if word.ends_with(".") { written.add(".") }
+    } else {
+      written.add(word)
+    }
+
+    written.add(gap)
+    rest = next
+  }
+
+  if written == text { phrase } else { written }
+}
+
+// A period is a break, which may be inside a run of initials.
+fn is_punctuation(c: Char) -> Bool { c != '.' and unicode.is_punctuation_or_symbol(c) }
+
+// ## What older builds saved and gave out
+// They didn't standardize an address, and only hashes of these were kept.
+
+pub fn Address.older_key(self) -> AddressKey { @as_typed().key() }
+
+// Tells "P.O. Box" from "PO Box". The oldest removals are named by this.
+pub fn Address.spelled_key(self) -> AddressKey { @as_typed().key_by(words) }
+
+pub fn Entered.older_outline(self) -> Outline {
+  typed = @address.as_typed()
+  if typed == @address.standardized() { @outline } else { typed.outline() }
+}
+
+// ## Words and initials
+// Older removals depend on all of this, so put a new rule in `standardized` instead.
+
+fn Wording.key(self) -> AddressKey {
   @key_by(text => phrases(text).flat_map(phrase => join_initials(phrase, "")))
 }
 
-// Tells "P.O. Box" from "PO Box". Older removals are named by a hash of this, so it can't change.
-pub fn Address.spelled_key(self) -> AddressKey { @key_by(words) }
-
-// Two addresses are duplicates if their outlines match.
-pub fn Address.outline(self) -> Outline {
+fn Wording.outline(self) -> Outline {
   key = @key_by(words_and_breaks)
   parts = [key.recipient, key.street, key.city, key.region].map(part => part.join(""))
   Outline("{parts.join(",")},{key.postal_code},{key.country}")
 }
 
-fn Address.key_by(self, split: fn(Str) -> List<Text>) -> AddressKey {
+fn Wording.key_by(self, split: fn(Str) -> List<Text>) -> AddressKey {
   AddressKey {
     recipient: split(@recipient),
-    street: split("{@line1}, {@line2}")
-      .map(word => copy (abbreviation(word.replace(".", "")) else word)),
+    street: split(@street).map(word => copy (abbreviation(word.replace(".", "")) else word)),
     city: split(@city),
     region: split(@region),
     postal_code: words(@postal_code).join("").replace("-", ""),

@@ -103,3 +103,7 @@ test "punctuation doesn't stop a street word from being abbreviated" (seed: u64)
   (a, same) = spellings.abbreviated_pair(seed)
   expect are_duplicates(a, same)
 }
+
+test "abbreviating a word beside punctuation doesn't change an address's id" {
+  expect Address { ..home, line2: "(Suite 4)" }.key() == Address { ..home, line2: "(Ste 4)" }.key()
+}

@@ -251,7 +251,7 @@ fn add_address(shopper: Editor, edit tx: Tx, address: Address) -> CartView {
 
 fn remove_address(shopper: Editor, edit tx: Tx, id: Text) -> CartView {
   saved = carts.update(edit tx, shopper.owner(), (same, cart, now) => {
-    at = error.found(cart.addresses.find_where(entered => has_id(entered.address, id)))
+    at = error.found(find_address(cart, id))
     gone = cart.addresses.remove(at)
     removals.record_address(edit same, shopper.owner(), gone.outline, now)
   })
@@ -259,7 +259,12 @@ fn remove_address(shopper: Editor, edit tx: Tx, id: Text) -> CartView {
   cart_view.show(edit tx, saved)
 }
 
-// Older replies and explanations gave an address the id of its spelling.
-fn has_id(address: Address, id: Str) -> Bool {
-  carts.address_id(address.key()) == id or carts.spelling_id(address) == id
+// An id from an older reply or explanation still works, unless it's now another address's.
+fn find_address(cart: Cart, id: Str) -> Int? {
+  cart.addresses.find_where(entered => carts.address_id(entered.address.key()) == id)
+    else cart.addresses.find_where(entered => had_id(entered.address, id))
+}
+
+fn had_id(address: Address, id: Str) -> Bool {
+  carts.address_id(address.older_key()) == id or carts.spelling_id(address) == id
 }

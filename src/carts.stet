@@ -185,7 +185,7 @@ fn load_addresses(edit tx: Tx, owner: Owner) -> List<Entered> {
     from {access.cart_addresses(owner)} order by added
     """)
 
-  // An older cart may hold several spellings of some initials.
+  // An older cart may hold several spellings of one address.
   duplicates.fold(rows.map(stored => Entered(stored.address, stored.added)))
 }
 

@@ -70,6 +70,26 @@ test "an older removal keeps out what it did, until that's entered again" {
   })
 }
 
+test "an older removal of the standard spelling keeps out the others too" {
+  with_shop(() => {
+    (ann, guest) = (sign_up("ann"), new_guest())
+    _ = put_address(guest.client, in_salem(apartment.line1))
+    apt.save_as_anns_removal()
+    expect reasons(shop.merge(ann, guest)) == ["stays_removed"] and streets(ann) == []
+  })
+}
+
+test "an address doesn't get past an older removal by being combined with another spelling" {
+  (saved, entered) = each((apt, apartment), (apartment, apt))
+  with_shop(() => {
+    (ann, guest) = (sign_up("ann"), new_guest())
+    _ = put_address(ann, in_salem(saved.line1))
+    _ = put_address(guest.client, in_salem(entered.line1))
+    apartment.save_as_anns_removal()
+    expect reasons(shop.merge(ann, guest)) == ["stays_removed"] and streets(ann) == []
+  })
+}
+
 test "a spelling that fits two streets doesn't carry an older removal from one to the other" {
   with_shop(() => {
     (ann, guest) = (sign_up("ann"), new_guest())
