@@ -186,6 +186,25 @@ test "an id removes the address that it's shown with, though another once had it
   })
 }
 
+// ## Typeset hyphens and apostrophes
+
+test "a typeset hyphen or apostrophe counts as a plain one" {
+  oak = Address { ..in_salem("1 Oak St"), recipient: "Ann O'Neil", postal_code: "97301-1234" }
+  (plain, typeset) = each(
+    (oak, Address { ..oak, postal_code: "97301\u{2011}1234" }),
+    (oak, Address { ..oak, postal_code: "97301\u{2010}1234" }),
+    (in_salem("12-3 Oak St"), in_salem("12\u{2013}3 Oak St")),
+    (in_salem("1 O'Neil St"), in_salem("1 O’Neil St")),
+    (oak, Address { ..oak, recipient: "Ann O’Neil" }),
+  )
+  expect_one_address(plain, typeset)
+}
+
+test "it isn't overlooked where a plain one counts" {
+  (typeset, without) = each(("12\u{2011}3 Oak St", "123 Oak St"), ("1 O’Neil St", "1 ONeil St"))
+  expect_treated_as(is_same: false, in_salem(typeset), in_salem(without))
+}
+
 // ## Initials that could be either of two streets
 
 const s_park: Str = "100 S. Park Ave"

@@ -10,6 +10,7 @@ fn holding(quantities: [(LineKey, Quantity)]) -> Lines {
 
 expect Item("mug", "acme", " Zoe\u{308} ") == Item("mug", "acme", "Zo\u{eb}")
 expect Item("mug", "acme", "ann") != Item("mug", "acme", "Ann")
+expect Item("mug", "acme", "O’Neil") != Item("mug", "acme", "O'Neil")
 
 test "only raising a quantity counts as adding" {
   var lines = holding([(console(), 3)])
