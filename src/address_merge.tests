@@ -400,6 +400,12 @@ test "it's one address whatever punctuation a street word touches" (seed: u64) {
   expect_treated_as(is_same: true, first, second)
 }
 
+test "it's one address however its hyphens and apostrophes are set" (seed: u64) {
+  set_time_limit(5m)
+  (first, second) = spellings.typeset_pair(seed)
+  expect_treated_as(is_same: true, first, second)
+}
+
 test "running a word or a number into its neighbor makes another address" (seed: u64) {
   set_time_limit(5m)
   (first, second) = spellings.different_pair(seed)

@@ -107,3 +107,8 @@ test "punctuation doesn't stop a street word from being abbreviated" (seed: u64)
 test "abbreviating a word beside punctuation doesn't change an address's id" {
   expect Address { ..home, line2: "(Suite 4)" }.key() == Address { ..home, line2: "(Ste 4)" }.key()
 }
+
+test "how hyphens and apostrophes are set changes neither an address nor its id" (seed: u64) {
+  (a, same) = spellings.typeset_pair(seed)
+  expect are_duplicates(a, same) and a.key() == same.key()
+}

@@ -93,6 +93,32 @@ pub fn abbreviated_pair(seed: u64) -> (Address, Address) {
   (address(first), address(second))
 }
 
+const hyphens: List<Text> =
+  ["-", "\u{2010}", "\u{2011}", "\u{2012}", "\u{2013}", "\u{2014}", "\u{2015}"]
+const apostrophes: List<Text> = ["'", "\u{2018}", "\u{2019}"]
+
+// One address, with each hyphen and apostrophe written in any two ways.
+pub fn typeset_pair(seed: u64) -> (Address, Address) {
+  var rng = random.new(seed)
+  var (first, second) = draw_parts(edit rng)
+  first.push("97301")  // The postal code.
+  second.push("97301")
+  for part in 0..first.size {
+    for _ in 0..rng.below(3) {
+      forms = if rng.below(2) == 0 { hyphens } else { apostrophes }
+      next = ["", pick(edit rng, words), pick(edit rng, letters)]
+      after = pick(edit rng, next) + pick(edit rng, ["", ".", " "])
+      first[part] += pick(edit rng, forms) + after
+      second[part] += pick(edit rng, forms) + after
+    }
+  }
+
+  (
+    Address { ..address(first), postal_code: first[part_count] },
+    Address { ..address(second), postal_code: second[part_count] },
+  )
+}
+
 // Two addresses, of which the second runs an ordinary word or a number into its neighbor.
 pub fn different_pair(seed: u64) -> (Address, Address) {
   var rng = random.new(seed)
