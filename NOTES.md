@@ -52,13 +52,14 @@
   - A comma, a # or the step to `line2` ends a run of initials, so "Ave N #E" isn't "Ave NE".
   - Every other break has to be in both addresses. "S. Park" isn't "Spark", "1.5" isn't "15", and "12 A" isn't "12A".
   - In the street, Apartment, Avenue, Boulevard, Court, Drive, Lane, Road, Street and Suite count as Apt, Ave, Blvd, Ct, Dr, Ln, Rd, St and Ste, whatever punctuation or symbol touches them. That comes before matching, and also applies to a whole run of initials that spells one, such as "D.R.I.V.E."
+  - In every field, U+2010 to U+2015 count as a plain hyphen, and U+2018 and U+2019 as a plain apostrophe.
   - In a postal code, spaces, periods, commas, # and hyphens are ignored.
 - A cart shows an address as it was last entered, even an older cart that holds two spellings. A merge keeps the saved spelling, unless that fits more of the two carts' addresses than the guest's does.
 - If a spelling fits several different addresses in a cart, as "S.P.A.R.K." fits "S. Park" and "Spark", it's taken for the one that was entered last, in that one's spelling. The others stay.
 - A removal takes only the spellings that it matches. So if "Spark" was removed last, a saved "S.P.A.R.K." stays removed, and the guest's "S. Park" is added.
 - An address keeps its id when it's respelled, unless its initials stand beside others or touch punctuation, as in "S.W. A" or "J.-P."
 - A removal that was saved before initials were matched holds against the spelling that was removed. Only a hash of it was kept, so the other spelling alone doesn't find it.
-- Likewise, an older removal of "(Apartment 4)" doesn't find "(Apt 4)" alone, though one of "(Apt 4)" finds both. And any removal holds against initials that used to match it, so one of "(LA NE)" keeps out "(L.A. N.E.)".
+- Likewise, an older removal of "(Apartment 4)" or "O’Neil" doesn't find "(Apt 4)" or "O'Neil" alone, though one of the short or plain spelling finds both. And any removal holds against initials that used to match it, so one of "(LA NE)" keeps out "(L.A. N.E.)".
 - A product has one price, and sellers aren't checked.
 - Groups and categories are written like product ids, and case counts. Leaving one of a product's optional fields out, or sending null, clears it. A field that doesn't suit the `kind` that's sent gets `wrong_kind`, before that kind is compared with the stored one.
 - A product's kind can't change, and products and coupons aren't deleted.

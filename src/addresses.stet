@@ -86,9 +86,29 @@ fn Address.as_typed(self) -> Wording {
 }
 
 fn Address.standardized(self) -> Wording {
-  var wording = @as_typed()
-  wording.street = wording.street.split_in(phrase_ends).map(abbreviate_at_punctuation).join(",")
-  wording
+  typed = @as_typed()
+  street = with_plain_punctuation(typed.street)
+  Wording {
+    recipient: with_plain_punctuation(typed.recipient),
+    street: street.split_in(phrase_ends).map(abbreviate_at_punctuation).join(","),
+    city: with_plain_punctuation(typed.city),
+    region: with_plain_punctuation(typed.region),
+    postal_code: with_plain_punctuation(typed.postal_code),
+    country: typed.country,
+  }
+}
+
+fn with_plain_punctuation(text: Str) -> Text {
+  var plain = ""
+  for c in text.chars {
+    plain.push_char(match c {
+      '\u{2010}'..='\u{2015}' => '-'
+      '\u{2018}' | '\u{2019}' => '\''
+      else => c
+    })
+  }
+
+  plain
 }
 
 // Shortens the words in "(Suite 4)" or "(D.R.I.V.E.)". `key_by` does those that stand alone.

@@ -70,6 +70,16 @@ test "an older removal keeps out what it did, until that's entered again" {
   })
 }
 
+test "several older removals hold in one merge" {
+  with_shop(() => {
+    (ann, guest) = (sign_up("ann"), new_guest())
+    for older in [apartment, o_neil] { _ = put_address(guest.client, in_salem(older.line1)) }
+    for older in [apartment, o_neil] { older.save_as_anns_removal() }
+    expect reasons(shop.merge(ann, guest)) == ["stays_removed", "stays_removed"]
+    expect streets(ann) == []
+  })
+}
+
 test "an older removal of the standard spelling keeps out the others too" {
   with_shop(() => {
     (ann, guest) = (sign_up("ann"), new_guest())
@@ -86,6 +96,21 @@ test "an address doesn't get past an older removal by being combined with anothe
     _ = put_address(ann, in_salem(saved.line1))
     _ = put_address(guest.client, in_salem(entered.line1))
     apartment.save_as_anns_removal()
+    expect reasons(shop.merge(ann, guest)) == ["stays_removed"] and streets(ann) == []
+  })
+}
+
+// These have no run of initials, so the oldest builds gave them the same ids.
+test "an older removal that has no outline still holds" {
+  older = each(apartment, o_neil)
+  with_shop(() => with db.Pool = db.new_pool(), db.Db = test_db.of_scene() {
+    (ann, owner, guest) = (sign_up("ann"), shop.owner_of("ann"), new_guest())
+    _ = put_address(guest.client, in_salem(older.line1))
+    _ = shop.put_line(ann, "mug", 1)  // This makes the cart's row.
+    _ = db.execute(
+      "insert into {access.removals(owner)} (subject, removed) values ({older.id}, nextval('tick'))"
+    )
+
     expect reasons(shop.merge(ann, guest)) == ["stays_removed"] and streets(ann) == []
   })
 }

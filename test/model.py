@@ -31,6 +31,7 @@ PLACES = [
     ["100 SW A St", "100 S.W. A Street", "100 S W A st."],
     ["100 S. Park Ave", "100 S Park Avenue"],
     ["100 Spark Ave"],
+    ["1-3 O'Neil St (Apt 4)", "1\u20113 O\u2019Neil Street (Apartment 4)", "1\u20133 O\u2018Neil Street(Apt 4)"],
 ]
 
 # What's compared in each kind of change, besides its reason.
