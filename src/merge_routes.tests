@@ -286,6 +286,36 @@ test "a guest's edit during the merge is either merged or refused" {
   })
 }
 
+test "whatever is done to a cart while it's read, the reply is the cart from before or after" {
+  set_time_limit(5m)
+  (reads_guest, merges) = (each(true, false), each(true, false))
+  with_shop(() => {
+    shop.offer([("five", shop.five_off)])
+    (ann, guest) = (sign_up("ann"), new_guest())
+    _ = (put_line(guest.client, "console", 1), put_line(guest.client, "mug", 2))
+    _ = (enter_coupon(guest.client, "five"), enter_address(guest.client, "1 High Street"))
+    _ = put_line(ann, "mug", 1)
+
+    reader = if reads_guest { guest.client } else { ann }
+    (before, mug) = (reader.get("/cart"), shop.id_of(reader, "mug"))
+    polled = simulate(only: [], () => tasks.map_index(4, i => {
+      if i > 0 { return List.filled_by(8, _ => reader.get("/cart")) }
+      change = if merges { merge(ann, guest) } else { shop.swap_item(reader, mug, "mug", "bolt") }
+      expect change.status() == 200
+      []
+    }))
+
+    after = reader.get("/cart")
+    for reply in polled.flat_map(replies => copy replies) {
+      expect if reply.status() == 401 {
+        after.status() == 401
+      } else {
+        reply.body == before.body or reply.body == after.body
+      }
+    }
+  })
+}
+
 test "a merge that's retried after a fault is done once" {
   set_time_limit(5m)
   with_shop(() => {
