@@ -19,6 +19,7 @@
 13. A swap never loses me a unit or an add-on, and never changes my other lines.
 14. A refused swap changes nothing, in my cart or in any later merge.
 15. An admin can take any other account's role away, nobody else can, and there's always an admin left.
+16. The lines, coupons and addresses that I'm shown are those that my cart held at one moment.
 
 ## Other rules
 - Personalizations match apart from spaces at the ends and how accents are encoded. Case counts.

@@ -45,10 +45,10 @@ pub fn lock(edit tx: Tx, owner: Owner) {
     tx.execute("insert into {rows} (changed_at) values (now()) on conflict (owner) do nothing")
   }
 
-  if tx.execute_and_count("update {rows} set changed_at = now()") == 0 {
-    fail error.new(401, "This guest cart is gone.", code: "cart_gone")
-  }
+  if tx.execute_and_count("update {rows} set changed_at = now()") == 0 { fail cart_gone() }
 }
+
+fn cart_gone() -> error.Error { error.new(401, "This guest cart is gone.", code: "cart_gone") }
 
 // Edits a cart under its lock, and returns it as it's saved.
 pub fn update(
@@ -73,12 +73,24 @@ pub fn next_ticks(edit tx: Tx, count: Int) -> List<Tick> {
   tx.execute_all<Tick>("select nextval('tick') from generate_series(1, {count}::bigint) order by 1")
 }
 
+// `tx` has to be a snapshot, or hold the cart's lock.
 pub fn load(edit tx: Tx, owner: Owner) -> Cart {
-  Cart {
+  cart = Cart {
     lines: load_lines(edit tx, owner),
     coupons: load_coupons(edit tx, owner),
     addresses: load_addresses(edit tx, owner),
   }
+
+  // A guest's token is checked before `tx` begins, and a cart that has gone since then looks empty.
+  if cart.is_empty() and access.is_guest(owner) {
+    _ = tx.one<Text>("select owner from {access.cart(owner)}") else fail cart_gone()
+  }
+
+  cart
+}
+
+fn Cart.is_empty(self) -> Bool {
+  @lines.by_key.is_empty() and @coupons.is_empty() and @addresses.is_empty()
 }
 
 const max_coupons = 100
