@@ -118,3 +118,50 @@ test "a cart holds an address once, as it was last spelled" {
     expect ann.delete("/cart/addresses/{id}").status() == 404
   })
 }
+
+// ## Sending back the personalization that's shown
+
+// This Hindi letter is stored as two characters.
+const za: Str = "\u{95b}"
+
+test "a personalization that's shown as 201 characters can lower its line, and swap it" {
+  shop.with_tv_shop(() => {
+    guest = shop.new_guest().client
+    shown = put_line(guest, "Mug", 2, personalization: za + "a".repeat(199))
+      .text_at("lines.0.personalization")
+    expect shown.char_count() == 201
+
+    lowered = put_line(guest, "Mug", 1, personalization: shown)
+    expect lowered.status() == 200
+    expect lowered.int_at("lines.size") == 1 and lowered.int_at("total_cents") == 900
+
+    swapped = shop.swap_item(guest, lowered.text_at("lines.0.id"), "Mug", "bolt", shown)
+    expect swapped.int_at("lines.size") == 1 and swapped.int_at("total_cents") == 900
+    expect swapped.text_at("lines.0.seller") == "bolt"
+  })
+}
+
+test "any other text of over 200 characters gets 400, before any other refusal" {
+  shop.with_tv_shop(() => {
+    guest = shop.new_guest().client
+    _ = put_line(guest, "TV", 1)
+    cart = put_line(guest, "Mug", 2, personalization: za + "a".repeat(199))
+    (mug, shown) = (cart.text_at("lines.0.id"), cart.text_at("lines.0.personalization"))
+    for reply in [
+      put_line(guest, "Mug", 1, personalization: "a".repeat(201)),
+      put_line(guest, "Mug", 1, personalization: "{shown} "),
+      put_line(guest, "Mug", 1, "bolt", shown),
+      put_line(guest, "Jug", 1, personalization: shown),
+      put_line(shop.new_guest().client, "Mug", 1, personalization: shown),
+      shop.swap_item(guest, mug, "Mug", "bolt", "a".repeat(201)),
+      shop.swap_item(guest, shop.id_of(guest, "TV"), "Mug", "acme", shown),
+      shop.swap_item(guest, "none", "Mug", "bolt", shown),
+    ] {
+      expect reply.status() == 400
+      expect reply.body
+        == `{"error":"bad_request","message":"personalization: must have at most 200 characters","field":"personalization"}`
+    }
+
+    expect guest.get("/cart").body == cart.body
+  })
+}
