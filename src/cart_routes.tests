@@ -1,4 +1,5 @@
 import keys
+import random
 import tasks
 import server/scenarios { anonymous, kill, start, wait }
 import ./shop { contents, enter_address, enter_coupon, put_add_on, put_line, sign_up, with_shop }
@@ -138,6 +139,30 @@ test "a personalization that's shown as 201 characters can lower its line, and s
     swapped = shop.swap_item(guest, lowered.text_at("lines.0.id"), "Mug", "bolt", shown)
     expect swapped.int_at("lines.size") == 1 and swapped.int_at("total_cents") == 900
     expect swapped.text_at("lines.0.seller") == "bolt"
+  })
+}
+
+// These grow, shrink, change places or are trimmed as they're stored, or are escaped in JSON.
+const odd_chars: Str = "ae \u{a0}\u{2000}\u{301}\u{323}\u{344}\u{95b}\u{f73}\u{fb2c}\u{1d160}\"\n’"
+
+test "any line can be lowered, and any item swapped, by sending back what's shown" (seed: u64) {
+  set_time_limit(5m)
+  var rng = random.new(seed), typed = ""
+  chars = odd_chars.char_list()
+  for _ in 0..200 - rng.below(60) { typed.push_char(chars[rng.below(chars.size)]) }
+
+  with_shop(() => {
+    guest = shop.new_guest().client
+    mug = put_line(guest, "mug", 3, personalization: typed).text_at("lines.0.id")
+    full = put_add_on(guest, "warranty", 3, mug, typed)
+    (on_mug, on_warranty) =
+      (full.text_at("lines.0.personalization"), full.text_at("lines.1.personalization"))
+
+    expect put_add_on(guest, "warranty", 1, mug, on_warranty).status() == 200
+    expect put_line(guest, "mug", 2, personalization: on_mug).status() == 200
+    swapped = shop.swap_item(guest, mug, "console", "bolt", on_mug)
+    expect swapped.text_at("lines.0.personalization") == on_mug
+    expect contents(guest) == ["2 console", "1 warranty"]
   })
 }
 
