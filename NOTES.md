@@ -19,10 +19,11 @@
 13. A swap never loses me a unit or an add-on, and never changes my other lines.
 14. A refused swap changes nothing, in my cart or in any later merge.
 15. An admin can take any other account's role away, nobody else can, and there's always an admin left.
-16. The lines, coupons and addresses that I'm shown are those that my cart held at one moment.
+16. The lines, coupons and addresses that I'm shown are those that my cart held at one moment, and I can lower any line by sending back what's shown.
 
 ## Other rules
 - Personalizations match apart from spaces at the ends and how accents are encoded. Case counts.
+- A personalization can be shown as more characters than were typed. One of over 200 is accepted only for setting or swapping a line that the cart shows with just that text. Otherwise it gets 400 before any other refusal, even for another seller, or if that line has gone.
 - A limit counts a product's units in one cart, over all sellers and personalizations. Past orders aren't counted.
 - When lines compete for a limit, the one that was added last is served first. A merge also cuts saved lines that are over a limit which has been lowered.
 - An edit that would raise a product past its limit is refused. A cart that a lowered limit has left over says `is_over_limit`, and can be lowered. A limit of 0 takes a product off sale.

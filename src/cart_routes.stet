@@ -54,15 +54,34 @@ fn show_cart(shopper: SignedIn<Text>, edit tx: Tx) -> CartView {
 
 // ## Lines
 
-type Personalization = Text where it.char_count() <= 200
+const max_personalization = 200
+
+// Normalizing can make a text longer, so the one that the `edited` line has is taken at any length.
+fn check_length(personalization: Str, edited: LineKey?) {
+  if personalization.char_count() <= max_personalization { return }
+  if edited is some(line) and line.item.personalization == personalization { return }
+
+  too_long = error.bad_request("must have at most {max_personalization} characters")
+  fail error.with_field(too_long, "personalization")
+}
 
 data WantedLine is Json {
   product: Code,
   seller: Code,
-  personalization: Personalization = "",
+  personalization: Text = "",
   add_on_to: Text?,  // The id of the item's line.
   quantity: Quantity,
   replace: Bool = false,
+}
+
+// Returns the cart's line, if this names it just as it's shown.
+fn WantedLine.shown_in(self, cart: Cart) -> LineKey? {
+  item = Item { product: @product, seller: @seller, personalization: @personalization }
+  for key, _ in cart.lines.by_key {
+    if key.item == item and carts.parent_id(key) == @add_on_to { return key }
+  }
+
+  none
 }
 
 fn set_line(shopper: Editor, edit tx: Tx, wanted: WantedLine) -> CartView {
@@ -76,6 +95,7 @@ fn set_line(shopper: Editor, edit tx: Tx, wanted: WantedLine) -> CartView {
   }
 
   saved = carts.update(edit tx, shopper.owner(), (same, cart, now) => {
+    check_length(wanted.personalization, wanted.shown_in(cart))
     known = catalog.load_for_edit(edit same, cart.lines, wanted.product)
     product = known.products.get(wanted.product) else fail unknown_product()
     if (product.kind is :add_on) != (wanted.add_on_to is not none) {
@@ -110,7 +130,7 @@ fn set_line(shopper: Editor, edit tx: Tx, wanted: WantedLine) -> CartView {
 }
 
 // Postgres refuses a NUL too, but a swap's 400 has to come before its other refusals.
-type Storable = Personalization where not it.has(0), "can't have a NUL"
+type Storable = Text where not it.has(0), "can't have a NUL"
 
 data WantedItem is Json { product: Code, seller: Code, personalization: Storable = "" }
 
@@ -130,7 +150,9 @@ fn swap_item(shopper: Editor, edit tx: Tx, id: Str, wanted: WantedItem) -> CartV
   }
 
   saved = carts.update(edit tx, shopper.owner(), (same, cart, now) => {
-    line = error.found(find_line(cart, id))
+    found = find_line(cart, id)
+    check_length(wanted.personalization, found)
+    line = error.found(found)
     known = catalog.load_for_edit(edit same, cart.lines, wanted.product)
     product = known.products.get(wanted.product) else fail unknown_product()
     if line.parent is not none or product.kind is :add_on {
