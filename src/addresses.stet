@@ -113,7 +113,8 @@ fn with_plain_punctuation(text: Str) -> Text {
 
 // Shortens the words in "(Suite 4)" or "(D.R.I.V.E.)". `key_by` does those that stand alone.
 fn abbreviate_at_punctuation(phrase: Str) -> Text {
-  if not phrase.chars.any(is_punctuation) { return phrase }
+  may_have_one = phrase.bytes.any(byte => byte.is_letter()) and phrase.chars.any(is_punctuation)
+  if not may_have_one { return phrase }
 
   text = words_and_breaks(phrase).join("")
   var written = "", rest = text[..]
