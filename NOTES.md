@@ -1,7 +1,7 @@
 # Notes
 
 ## Open questions
-- **What should a swap do with an add-on that doesn't fit the new item?** The ticket doesn't say. Moving it would break rule 11 and dropping it would break rule 13, so here the swap gets 422 `does_not_fit`, and the shopper can remove the add-on first. That goes for any different product, even if changed terms had already left the add-on unfit. Changing only the seller or the personalization is allowed, as it is for a limit, and an unfit add-on then moves and stays flagged.
+None.
 
 ## Rules that must always hold
 1. A line that's in both of my carts gets the larger quantity, never the sum. I lose nothing unless another rule takes it.
@@ -11,9 +11,9 @@
 5. I never have an add-on without the item it belongs to, or more add-ons than items.
 6. A merge never leaves me with coupons that can't be combined, and keeps the ones that save me most.
 7. Every change is explained. Only I see my cart, and only I and support agents see the explanation.
-8. Writing initials with or without periods never gives me a second copy of an address, unless they're joined to a number or spell a word that's abbreviated, such as Lane.
+8. Writing initials with or without periods never gives me a second copy of an address, unless they're joined to a number, follow an elided word, are written with several letters each or spell a word that's abbreviated, such as Lane.
 9. An address that I removed after I last entered it stays removed, in every spelling that matches the one I removed. A removal that was stored under older rules for matching keeps out at least what it did then.
-10. Different house numbers or street names are never folded together, unless they can be read as the same initials. A lone letter is always an initial, and a spelling that fits two streets may be taken for either, even as I respell one address several times.
+10. Different house numbers or street names are never folded together, unless they can be read as the same initials, or one's initials spell the abbreviation of the other's word. A lone letter is always an initial, and a spelling that fits two streets may be taken for either, even as I respell one address several times.
 11. After a merge, every add-on fits its item, and no group outnumbers its item. No edit breaks that in a cart that kept it.
 12. A merge takes an add-on away for an alternative only if alternatives that I added later cover all of the item's other units in the merged cart. It never takes both warranties because I chose two.
 13. A swap never loses me a unit or an add-on, and never changes my other lines.
@@ -35,7 +35,7 @@
 - Lowering an item lowers each of its add-ons to the new quantity, and then cuts each group to it, the earliest added first. Raising an item, or setting it as it is, cuts nothing.
 - An add-on that an edit cuts to nothing counts as removed by the shopper.
 - A swap's old lines count as removed by the shopper, and its new ones as added now: the item first, and then its add-ons in the order that they had. Swapping an item for itself is neither, and personalizations match as they do anywhere else.
-- A swap is refused by the first of these that applies: 400, 404, `unknown_product`, `wrong_kind`, `already_in_cart`, `over_limit` and `does_not_fit`. The last two apply only if the product is a different one.
+- A swap is refused by the first of these that applies: 400, 404, `unknown_product`, `wrong_kind`, `already_in_cart`, `over_limit` and `does_not_fit`. The last two apply only if the product is a different one, and `does_not_fit` even if changed terms had already left the add-on unfit. With the same product, an unfit add-on moves and stays flagged.
 - A swap changes no add-on's units, so it's never refused for an add-on's limit, a group or the cart's size. A group that outnumbers its item moves whole, and stays flagged.
 - Changing a product changes no cart. Its lines say `is_unfit` or `is_over_group`, and are still charged for. An unfit line counts toward its group until it's removed or a merge leaves it out.
 - A merge applies the terms of that moment to both carts' lines. It serves add-ons one at a time, the one added last first. Each starts from its larger quantity, and is cut by a removal, by its item's units, by not fitting, by what its group has left and by what its limit has left, in that order. It uses up only what it finally gets, and its reason is the last cut that lowered it.
