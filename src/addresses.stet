@@ -152,7 +152,8 @@ pub fn Entered.older_outline(self) -> Outline {
 }
 
 // ## Words and initials
-// Older removals depend on all of this, so put a new rule in `standardized` instead.
+// Saved removals depend on all of this, and on `standardized`. If you change either, keep a way to
+// work out the outlines that it gave, as `older_outline` does.
 
 fn Wording.key(self) -> AddressKey {
   @key_by(text => phrases(text).flat_map(phrase => join_initials(phrase, "")))
