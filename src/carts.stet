@@ -48,7 +48,9 @@ pub fn lock(edit tx: Tx, owner: Owner) {
   if tx.execute_and_count("update {rows} set changed_at = now()") == 0 { fail cart_gone() }
 }
 
-fn cart_gone() -> error.Error { error.new(401, "This guest cart is gone.", code: "cart_gone") }
+fn cart_gone() -> error.Error {
+  error.new(401, "This guest cart is gone.", code: "cart_gone")
+}
 
 // Edits a cart under its lock, and returns it as it's saved.
 pub fn update(

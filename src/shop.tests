@@ -105,9 +105,18 @@ pub fn replace_add_on(shopper: TestClient, product: Str, quantity: Int, item_id:
   shopper.put("/cart/lines", line.put("add_on_to", item_id).put("replace", true).finish())
 }
 
-pub fn put_add_on(shopper: TestClient, product: Str, quantity: Int, item_id: Str, personalization: Str = "") -> Reply {
+pub fn put_add_on(
+  shopper: TestClient,
+  product: Str,
+  quantity: Int,
+  item_id: Str,
+  personalization: Str = "",
+) -> Reply {
   line = json.object().put("product", product).put("seller", "acme").put("quantity", quantity)
-  shopper.put("/cart/lines", line.put("add_on_to", item_id).put("personalization", personalization).finish())
+  shopper.put(
+    "/cart/lines",
+    line.put("add_on_to", item_id).put("personalization", personalization).finish(),
+  )
 }
 
 pub fn swap_item(

@@ -72,8 +72,15 @@ pub fn punctuated_pair(seed: u64) -> (Address, Address) {
 }
 
 const street_words: List<(Text, Text)> = [
-  ("Apartment", "Apt"), ("Avenue", "Ave"), ("Boulevard", "Blvd"), ("Court", "Ct"), ("Drive", "Dr"),
-  ("Lane", "Ln"), ("Road", "Rd"), ("Street", "St"), ("Suite", "Ste"),
+  ("Apartment", "Apt"),
+  ("Avenue", "Ave"),
+  ("Boulevard", "Blvd"),
+  ("Court", "Ct"),
+  ("Drive", "Dr"),
+  ("Lane", "Ln"),
+  ("Road", "Rd"),
+  ("Street", "St"),
+  ("Suite", "Ste"),
 ]
 
 const marks: List<Text> = ` .,#()[]<>;:!?"'/&*+|_-“”‘’«»–…、（`.char_list().map(mark => "{mark}")
@@ -93,8 +100,16 @@ pub fn abbreviated_pair(seed: u64) -> (Address, Address) {
   (address(first), address(second))
 }
 
-const hyphens: List<Text> =
-  ["-", "\u{2010}", "\u{2011}", "\u{2012}", "\u{2013}", "\u{2014}", "\u{2015}"]
+const hyphens: List<Text> = [
+  "-",
+  "\u{2010}",
+  "\u{2011}",
+  "\u{2012}",
+  "\u{2013}",
+  "\u{2014}",
+  "\u{2015}",
+]
+
 const apostrophes: List<Text> = ["'", "\u{2018}", "\u{2019}"]
 
 // One address, with each hyphen and apostrophe written in any two ways.
