@@ -59,7 +59,7 @@ None.
 - A cart shows an address as it was last entered, even an older cart that holds two spellings. A merge keeps the saved spelling, unless that fits more of the two carts' addresses than the guest's does.
 - If a spelling fits several different addresses in a cart, as "S.P.A.R.K." fits "S. Park" and "Spark", it's taken for the one that was entered last, in that one's spelling. The others stay.
 - A removal takes only the spellings that it matches. So if "Spark" was removed last, a saved "S.P.A.R.K." stays removed, and the guest's "S. Park" is added.
-- An address keeps its id when it's respelled, unless its initials stand beside others or touch punctuation, as in "S.W. A" or "J.-P."
+- An address keeps its id when it's respelled, unless its words are divided differently. That can happen where initials stand beside others or touch punctuation, as in "S.W. A" or "J.-P.", and where a break before punctuation comes or goes, as from "St (rear)" to "St(rear)".
 - A removal that was saved before initials were matched holds against the spelling that was removed. Only a hash of it was kept, so the other spelling alone doesn't find it.
 - Likewise, an older removal of "(Apartment 4)" or "O’Neil" doesn't find "(Apt 4)" or "O'Neil" alone, though one of the short or plain spelling finds both. And any removal holds against initials that used to match it, so one of "(LA NE)" keeps out "(L.A. N.E.)".
 - A product has one price, and sellers aren't checked.
