@@ -1,18 +1,4 @@
-import ./lines { Item, Quantity }
-import ./products { Code }
-
-fn console(seller: Code = "acme", personalization: Str = "") -> LineKey {
-  LineKey { item: Item("console", seller, personalization) }
-}
-
-fn warranty(on: LineKey) -> LineKey { LineKey { item: Item("warranty", "acme"), parent: on.item } }
-
-// Each entry is a line, its quantity and when it was added.
-fn cart(entries: [(LineKey, Quantity, Int)]) -> Lines {
-  var filled = Lines()
-  for (key, quantity, at) in entries { filled.insert(key, Line { quantity, added: Tick(at) }) }
-  filled
-}
+import ./sample_lines { cart, console, warranty }
 
 test "a line in both carts takes the larger quantity" {
   (saved, guest) = each((2, 5), (5, 2), (5, 5))
@@ -53,14 +39,10 @@ test "a warranty is cut back with its item" {
 }
 
 // Each seller's warranty is another line, and an alternative to the rest.
-fn sold_by(seller: Code, on: LineKey) -> LineKey {
-  LineKey { item: Item("warranty", seller), parent: on.item }
-}
-
 fn grouped() -> Terms { Terms { groups: Map.of_pairs([("warranty", "care")]) } }
 
 test "an add-on's reason is the last cut that lowered it" {
-  (early, late) = (warranty(console()), sold_by("bolt", console()))
+  (early, late) = (warranty(console()), warranty(console(), "bolt"))
   from = Sources {
     saved: cart([(console(), 5, 1), (early, 5, 2), (late, 1, 3)]),
     guest: Lines(),
@@ -99,7 +81,7 @@ fn after_steps(steps: [Step]) -> Sources {
   for at, step in steps {
     item = console("acme", if step.is_engraved { "Ann" } else { "" })
     key = if step.is_warranty {
-      sold_by(if step.is_from_bolt { "bolt" } else { "acme" }, item)
+      warranty(item, if step.is_from_bolt { "bolt" } else { "acme" })
     } else {
       item
     }

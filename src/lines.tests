@@ -1,12 +1,4 @@
-fn console(seller: Code = "acme") -> LineKey { LineKey { item: Item("console", seller) } }
-
-fn warranty(on: LineKey) -> LineKey { LineKey { item: Item("warranty", "acme"), parent: on.item } }
-
-fn holding(quantities: [(LineKey, Quantity)]) -> Lines {
-  var lines = Lines()
-  for (key, quantity) in quantities { lines.set_quantity(key, quantity, Tick(1)) }
-  lines
-}
+import ./sample_lines { cart, console, holding, warranty }
 
 expect Item("mug", "acme", " Zoe\u{308} ") == Item("mug", "acme", "Zo\u{eb}")
 expect Item("mug", "acme", "ann") != Item("mug", "acme", "Ann")
@@ -29,8 +21,8 @@ test "an add-on needs a unit of its item" {
 test "add-ons are lowered and removed with their own item" {
   (first, second) = (console(), console("bolt"))
   var lines = holding([(first, 3), (warranty(first), 3), (second, 3), (warranty(second), 3)])
-  lines.set_quantity(first, 2, Tick(2))
+  lines.set_quantity(first, 2, Tick(5))
   expect lines.quantity(warranty(first)) == 2
   expect lines.remove(first) == [first, warranty(first)]
-  expect lines == holding([(second, 3), (warranty(second), 3)])
+  expect lines == cart([(second, 3, 3), (warranty(second), 3, 4)])
 }
