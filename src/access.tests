@@ -23,7 +23,10 @@ fn set_up_shopper(name: Str) -> Customer {
     (shop.sign_up(name), shop.new_guest("{name}_merged"), shop.new_guest(name))
   for client in [merged.client, browsing.client] {
     item = put_line(client, "mug", 1, personalization: name).text_at("lines.0.id")
-    _ = (put_add_on(client, "warranty", 1, item), shop.replace_add_on(client, "warranty", 1, item))
+    for replace in [false, true] {
+      _ = put_add_on(client, "warranty", 1, item, replace: replace)
+    }
+
     _ = (enter_coupon(client, "five"), enter_address(client, "1 {name} Street"))
   }
 

@@ -2,8 +2,8 @@ import keys
 import tasks
 import server/scenarios { Reply }
 import ./shop {
-  add_tv, contents, flagged, merge, messages, new_guest, reasons, put_add_on, put_line, set_product,
-  sign_up, with_tv_shop,
+  add_item, contents, flagged, merge, messages, new_guest, reasons, put_add_on, put_line,
+  set_product, sign_up, with_tv_shop,
 }
 
 with scenarios
@@ -14,7 +14,7 @@ with Keys, keys.KeyChecks = shop.secrets()
 test "an add-on is refused if it doesn't fit, or if the item has an alternative" {
   with_tv_shop(() => {
     ann = sign_up("ann")
-    (tv, _) = (add_tv(ann, ["W2"]), put_line(ann, "Mug", 1))
+    (tv, _) = (add_item(ann, "TV", ["W2"]), put_line(ann, "Mug", 1))
     before = ann.get("/cart")
 
     unfit = put_add_on(ann, "W2", 1, shop.id_of(ann, "Mug"))
@@ -28,7 +28,7 @@ test "an add-on is refused if it doesn't fit, or if the item has an alternative"
 test "two devices at once can't each add a warranty" {
   with_tv_shop(() => {
     ann = sign_up("ann")
-    tv = add_tv(ann, [])
+    tv = add_item(ann, "TV")
     expect tasks.map_index(2, i => put_add_on(ann, "W{i + 2}", 1, tv).status()).sorted()
       == [200, 409]
     expect contents(ann).size == 2
@@ -38,9 +38,9 @@ test "two devices at once can't each add a warranty" {
 test "a shopper switches warranties in one step, and the old one counts as removed" {
   with_tv_shop(() => {
     (ann, guest) = (sign_up("ann"), new_guest())
-    (_, tv) = (add_tv(guest.client, ["W2"]), add_tv(ann, ["W2"]))
+    (_, tv) = (add_item(guest.client, "TV", ["W2"]), add_item(ann, "TV", ["W2"]))
     expect put_add_on(ann, "W3", 1, tv).text_at("error") == "group_full"
-    expect shop.replace_add_on(ann, "W3", 1, tv).int_at("total_cents") == 58900
+    expect put_add_on(ann, "W3", 1, tv, replace: true).int_at("total_cents") == 58900
     expect contents(ann) == ["1 TV", "1 W3"]
 
     _ = ann.delete("/cart/lines/{shop.id_of(ann, "W3")}")
@@ -52,7 +52,8 @@ test "a shopper switches warranties in one step, and the old one counts as remov
 test "a warranty that's cut to nothing by lowering its item counts as removed" {
   with_tv_shop(() => {
     (ann, guest) = (sign_up("ann"), new_guest())
-    (_, tv) = (add_tv(guest.client, ["W2"], 2), add_tv(ann, [], 2))
+    (_, tv) =
+      (add_item(guest.client, "TV", ["W2"], 2, of_each_add_on: 2), add_item(ann, "TV", quantity: 2))
     _ = (put_add_on(ann, "W2", 1, tv), put_add_on(ann, "W3", 1, tv), put_line(ann, "TV", 1))
     expect contents(ann) == ["1 TV", "1 W3"]
     expect reasons(merge(ann, guest)) == ["combined", "stays_removed"]
@@ -62,9 +63,9 @@ test "a warranty that's cut to nothing by lowering its item counts as removed" {
 test "a switch that's refused cuts nothing, and counts as no removal" {
   with_tv_shop(() => {
     (ann, guest) = (sign_up("ann"), new_guest())
-    (_, tv) = (add_tv(guest.client, ["W2"]), add_tv(ann, ["W2"]))
-    _ = set_product("W3", "add_on", 8900, [shop.a_warranty, `"purchase_limit":0`])
-    expect shop.replace_add_on(ann, "W3", 1, tv).text_at("error") == "over_limit"
+    (_, tv) = (add_item(guest.client, "TV", ["W2"]), add_item(ann, "TV", ["W2"]))
+    _ = set_product("W3", "add_on", 8900, [shop.a_warranty, shop.limited_to(0)])
+    expect put_add_on(ann, "W3", 1, tv, replace: true).text_at("error") == "over_limit"
     expect reasons(merge(ann, guest)) == ["combined", "combined"]
   })
 }
@@ -74,7 +75,7 @@ test "a switch that's refused cuts nothing, and counts as no removal" {
 test "a cart says which add-on no longer fits, and the next merge leaves it out" {
   with_tv_shop(() => {
     ann = sign_up("ann")
-    _ = (add_tv(ann, ["W2"]), put_line(ann, "Mug", 1))
+    _ = (add_item(ann, "TV", ["W2"]), put_line(ann, "Mug", 1))
     expect flagged(ann, "is_unfit") == []
 
     terms: List<Str> = each([`"category":"monitor"`], [`"category":"TV"`], [])
@@ -93,7 +94,7 @@ test "a cart says which add-on no longer fits, and the next merge leaves it out"
 test "a cart flags every line of a group that outnumbers its item, and no other" {
   with_tv_shop(() => {
     ann = sign_up("ann")
-    shop.before_grouping(() => { _ = add_tv(ann, ["W2", "W3"]) })
+    shop.before_grouping(() => { _ = add_item(ann, "TV", ["W2", "W3"]) })
     expect shop.total(ann) == 64800 and flagged(ann, "is_over_group") == ["W2", "W3"]
 
     // The warranty on another seller's TV is counted apart.
@@ -110,8 +111,8 @@ test "a cart flags every line of a group that outnumbers its item, and no other"
 test "replacing mends a group that's over, even if the quantity isn't raised" {
   with_tv_shop(() => {
     ann = sign_up("ann")
-    shop.before_grouping(() => { _ = add_tv(ann, ["W2", "W3"]) })
-    expect shop.replace_add_on(ann, "W2", 1, shop.id_of(ann, "TV")).status() == 200
+    shop.before_grouping(() => { _ = add_item(ann, "TV", ["W2", "W3"]) })
+    expect put_add_on(ann, "W2", 1, shop.id_of(ann, "TV"), replace: true).status() == 200
     expect contents(ann) == ["1 TV", "1 W2"]
   })
 }
@@ -119,7 +120,7 @@ test "replacing mends a group that's over, even if the quantity isn't raised" {
 test "a merge mends a group that's over, for the alternative that was added last" {
   with_tv_shop(() => {
     ann = sign_up("ann")
-    shop.before_grouping(() => { _ = add_tv(ann, ["W2", "W3"]) })
+    shop.before_grouping(() => { _ = add_item(ann, "TV", ["W2", "W3"]) })
     expect changes(merge(ann, new_guest())) == ["W2 replaced 1 0 0"]
     expect contents(ann) == ["1 TV", "1 W3"]
   })
@@ -138,7 +139,7 @@ fn changes(merged: Reply) -> List<Text> {
 test "the guest's later warranty replaces the saved one, and a repeat changes nothing" {
   with_tv_shop(() => {
     (ann, guest) = (sign_up("ann"), new_guest())
-    _ = (add_tv(ann, ["W2", "Wrap"]), add_tv(guest.client, ["W3"]))
+    _ = (add_item(ann, "TV", ["W2", "Wrap"]), add_item(guest.client, "TV", ["W3"]))
 
     reply = merge(ann, guest)
     expect contents(ann) == ["1 TV", "1 W3", "1 Wrap"] and shop.total(ann) == 59400
@@ -156,7 +157,7 @@ test "the guest's later warranty replaces the saved one, and a repeat changes no
 test "the saved warranty stays if it was the later one" {
   with_tv_shop(() => {
     (ann, guest) = (sign_up("ann"), new_guest())
-    _ = (add_tv(guest.client, ["W3"]), add_tv(ann, ["W2", "Wrap"]))
+    _ = (add_item(guest.client, "TV", ["W3"]), add_item(ann, "TV", ["W2", "Wrap"]))
     expect changes(merge(ann, guest)) == ["TV combined 1 1 1", "W3 replaced 0 1 0"]
     expect contents(ann) == ["1 TV", "1 W2", "1 Wrap"] and shop.total(ann) == 56400
   })
@@ -165,7 +166,7 @@ test "the saved warranty stays if it was the later one" {
 test "the earlier warranty keeps the TVs that the later one doesn't cover" {
   with_tv_shop(() => {
     (ann, guest) = (sign_up("ann"), new_guest())
-    _ = (add_tv(ann, ["W2"], 3), add_tv(guest.client, ["W3"]))
+    _ = (add_item(ann, "TV", ["W2"], 3, of_each_add_on: 3), add_item(guest.client, "TV", ["W3"]))
     expect changes(merge(ann, guest))
       == ["TV combined 3 1 3", "W3 added 0 1 1", "W2 replaced 3 0 2"]
     expect contents(ann) == ["3 TV", "2 W2", "1 W3"] and shop.total(ann) == 170700
@@ -178,8 +179,8 @@ test "the earlier warranty keeps the TVs that the later one doesn't cover" {
 test "a warranty that's off sale replaces nothing" {
   with_tv_shop(() => {
     (ann, guest) = (sign_up("ann"), new_guest())
-    _ = (add_tv(ann, ["W2"]), add_tv(guest.client, ["W3"]))
-    _ = set_product("W3", "add_on", 8900, [shop.a_warranty, shop.for_tvs, `"purchase_limit":0`])
+    _ = (add_item(ann, "TV", ["W2"]), add_item(guest.client, "TV", ["W3"]))
+    _ = set_product("W3", "add_on", 8900, [shop.a_warranty, shop.for_tvs, shop.limited_to(0)])
     expect changes(merge(ann, guest)) == ["TV combined 1 1 1", "W3 limited 0 1 0"]
     expect contents(ann) == ["1 TV", "1 W2"] and shop.total(ann) == 55900
   })
@@ -188,7 +189,11 @@ test "a warranty that's off sale replaces nothing" {
 test "a warranty that a merge replaced doesn't count as removed" {
   with_tv_shop(() => {
     (ann, a, b) = (sign_up("ann"), new_guest(), new_guest())
-    _ = (add_tv(a.client, ["W2"]), add_tv(ann, ["W2"]), add_tv(b.client, ["W3"]))
+    _ = (
+      add_item(a.client, "TV", ["W2"]),
+      add_item(ann, "TV", ["W2"]),
+      add_item(b.client, "TV", ["W3"]),
+    )
     _ = merge(ann, b)
     expect contents(ann) == ["1 TV", "1 W3"]
 
@@ -201,7 +206,11 @@ test "a warranty that a merge replaced doesn't count as removed" {
 test "nor does one that didn't fit, and its explanation outlasts the terms" {
   with_tv_shop(() => {
     (ann, guest) = (sign_up("ann"), new_guest())
-    _ = (add_tv(guest.client, ["W2"]), add_tv(ann, ["W2"]), set_product("TV", "item", 50000))
+    _ = (
+      add_item(guest.client, "TV", ["W2"]),
+      add_item(ann, "TV", ["W2"]),
+      set_product("TV", "item", 50000),
+    )
     first = merge(ann, new_guest())
 
     _ = set_product("TV", "item", 50000, [shop.in_tvs])
@@ -213,7 +222,7 @@ test "nor does one that didn't fit, and its explanation outlasts the terms" {
 test "guest carts that are merged at once leave the last warranty" {
   with_tv_shop(() => {
     (ann, guests) = (sign_up("ann"), [new_guest(), new_guest()])
-    _ = (add_tv(guests[0].client, ["W2"]), add_tv(guests[1].client, ["W3"]))
+    _ = (add_item(guests[0].client, "TV", ["W2"]), add_item(guests[1].client, "TV", ["W3"]))
     expect tasks.map_index(2, i => merge(ann, guests[i]).status()) == [200, 200]
     expect contents(ann) == ["1 TV", "1 W3"]
   })

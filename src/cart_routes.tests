@@ -2,7 +2,10 @@ import keys
 import random
 import tasks
 import server/scenarios { anonymous, kill, start, wait }
-import ./shop { contents, enter_address, enter_coupon, put_add_on, put_line, sign_up, with_shop }
+import ./shop {
+  contents, enter_address, enter_coupon, limited_to, put_add_on, put_line, set_product, sign_up,
+  with_shop,
+}
 
 with scenarios
 with Keys, keys.KeyChecks = shop.secrets()
@@ -62,7 +65,7 @@ test "a cart says when a lowered limit has left it over" {
   with_shop(() => {
     ann = sign_up("ann")
     expect put_line(ann, "console", 2).json_at("lines.0.is_over_limit") == "false"
-    shop.limit_consoles(1)
+    expect set_product("console", "item", 40000, [limited_to(1)]).status() == 200
     expect ann.get("/cart").json_at("lines.0.is_over_limit") == "true"
   })
 }

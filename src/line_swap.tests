@@ -1,10 +1,11 @@
 import keys
 import tasks
-import server/scenarios { Reply, TestClient, anonymous }
+import server/scenarios { anonymous }
 import ./lines { Quantity }
 import ./sample_lines { cart, item, mug, on, tv }
 import ./shop {
-  contents, id_of, merge, new_guest, put_add_on, put_line, reasons, set_product, sign_up, swap_item,
+  add_item, contents, id_of, limited_to, merge, new_guest, put_add_on, put_line, reasons,
+  refusal_of, set_product, sign_up, swap_item, with_tv_shop,
 }
 
 with scenarios
@@ -82,56 +83,34 @@ test "a group that outnumbers its item moves whole" {
 
 // ## On a server
 
-fn with_two_tvs(scene: fn()) {
-  shop.with_shop(() => {
-    expect set_product("TV55", "item", 50000).status() == 200
-    expect set_product("TV65", "item", 70000).status() == 200
-    expect set_product("Mug", "item", 900).status() == 200
-    expect set_product("W2", "add_on", 5900, [shop.a_warranty]).status() == 200
-    expect set_product("W3", "add_on", 8900, [shop.a_warranty]).status() == 200
-    expect set_product("Wrap", "add_on", 500).status() == 200
-    scene()
-  })
-}
-
-// Adds an item, and then one of each add-on. Returns the id of the item's line.
-fn add(shopper: TestClient, product: Str, add_ons: [Str] = [], quantity: Int = 1) -> Text {
-  expect put_line(shopper, product, quantity).status() == 200
-  id = id_of(shopper, product)
-  for add_on in add_ons { expect put_add_on(shopper, add_on, 1, id).status() == 200 }
-  id
-}
-
-fn refusal_of(reply: Reply) -> Text { "{reply.status()} {reply.text_at("error")}" }
-
 test "a shopper picks a bigger TV in one step, and keeps its add-ons" {
-  with_two_tvs(() => {
+  with_tv_shop(() => {
     shopper = if each(true, false) { sign_up("ann") } else { new_guest().client }
-    small = add(shopper, "TV55", ["W2"], 2)
+    small = add_item(shopper, "TV", ["W2"], 2)
     expect put_add_on(shopper, "Wrap", 2, small).int_at("total_cents") == 106900
 
-    reply = swap_item(shopper, small, "TV65")
+    reply = swap_item(shopper, small, "BigTV")
     expect reply.status() == 200 and reply.body == shopper.get("/cart").body
-    expect contents(shopper) == ["2 TV65", "1 W2", "2 Wrap"] and shop.total(shopper) == 146900
+    expect contents(shopper) == ["2 BigTV", "1 W2", "2 Wrap"] and shop.total(shopper) == 146900
     for i in 1..=2 {
-      expect reply.text_at("lines.{i}.add_on_to") == id_of(shopper, "TV65")
+      expect reply.text_at("lines.{i}.add_on_to") == id_of(shopper, "BigTV")
     }
 
-    expect swap_item(shopper, small, "TV65").status() == 404
+    expect swap_item(shopper, small, "BigTV").status() == 404
   })
 }
 
 test "an engraving or a seller can be changed, whatever the limit" {
-  with_two_tvs(() => {
+  with_tv_shop(() => {
     ann = sign_up("ann")
-    _ = set_product("Mug", "item", 900, [`"purchase_limit":1`])
+    _ = set_product("Mug", "item", 900, [limited_to(1)])
     misspelled = put_line(ann, "Mug", 1, personalization: "Jhon").text_at("lines.0.id")
     _ = put_add_on(ann, "Wrap", 1, misspelled)
     expect swap_item(ann, misspelled, "Mug", "acme", "John").text_at("lines.0.personalization")
       == "John"
     expect contents(ann) == ["1 Mug", "1 Wrap"] and shop.total(ann) == 1400
 
-    _ = set_product("Mug", "item", 900, [`"purchase_limit":0`])
+    _ = set_product("Mug", "item", 900, [limited_to(0)])
     expect swap_item(ann, id_of(ann, "Mug"), "Mug", "bolt", "John").text_at("lines.0.seller")
       == "bolt"
     expect shop.flagged(ann, "is_over_limit") == ["Mug"]
@@ -139,25 +118,25 @@ test "an engraving or a seller can be changed, whatever the limit" {
 }
 
 test "a swap that's over a limit counts as no removal" {
-  with_two_tvs(() => {
+  with_tv_shop(() => {
     (ann, guest) = (sign_up("ann"), new_guest())
-    _ = set_product("TV65", "item", 70000, [`"purchase_limit":1`])
-    (_, small) = (add(guest.client, "TV55"), add(ann, "TV55", quantity: 2))
-    expect refusal_of(swap_item(ann, small, "TV65")) == "409 over_limit"
+    _ = set_product("BigTV", "item", 70000, [shop.in_tvs, limited_to(1)])
+    (_, small) = (add_item(guest.client, "TV"), add_item(ann, "TV", quantity: 2))
+    expect refusal_of(swap_item(ann, small, "BigTV")) == "409 over_limit"
     expect reasons(merge(ann, guest)) == ["combined"]
-    expect contents(ann) == ["2 TV55"] and shop.total(ann) == 100000
+    expect contents(ann) == ["2 TV"] and shop.total(ann) == 100000
   })
 }
 
 test "the old item and its add-on stay removed, whichever cart swapped them" {
-  with_two_tvs(() => {
+  with_tv_shop(() => {
     (ann, guest) = (sign_up("ann"), new_guest())
-    (_, small) = (add(guest.client, "TV55", ["W2"]), add(ann, "TV55", ["W2"]))
+    (_, small) = (add_item(guest.client, "TV", ["W2"]), add_item(ann, "TV", ["W2"]))
     (warranty, by_guest) = (id_of(ann, "W2"), each(false, true))
-    _ = swap_item(if by_guest { guest.client } else { ann }, small, "TV65")
+    _ = swap_item(if by_guest { guest.client } else { ann }, small, "BigTV")
 
     reply = merge(ann, guest)
-    expect contents(ann) == ["1 TV65", "1 W2"] and shop.total(ann) == 75900
+    expect contents(ann) == ["1 BigTV", "1 W2"] and shop.total(ann) == 75900
     each_kind: List<Text> = if by_guest { ["added", "stays_removed"] } else { ["stays_removed"] }
     expect reasons(reply) == each_kind + each_kind  // The items, and then the add-ons.
     expect reply.text_at("merge.changes.{each_kind.size - 1}.line_id") == small
@@ -166,46 +145,46 @@ test "the old item and its add-on stay removed, whichever cart swapped them" {
 }
 
 test "the new lines count as added now, though they were once removed" {
-  with_two_tvs(() => {
+  with_tv_shop(() => {
     ann = sign_up("ann")
-    (small, big) = (add(ann, "TV55", ["W2"]), add(ann, "TV65", ["W2"]))
-    _ = (ann.delete("/cart/lines/{big}"), swap_item(ann, small, "TV65"))
+    (small, big) = (add_item(ann, "TV", ["W2"]), add_item(ann, "BigTV", ["W2"]))
+    _ = (ann.delete("/cart/lines/{big}"), swap_item(ann, small, "BigTV"))
     expect reasons(merge(ann, new_guest())) == []
-    expect contents(ann) == ["1 TV65", "1 W2"] and shop.total(ann) == 75900
+    expect contents(ann) == ["1 BigTV", "1 W2"] and shop.total(ann) == 75900
   })
 }
 
 test "the warranty that was added last still is after a swap" {
-  with_two_tvs(() => {
+  with_tv_shop(() => {
     ann = sign_up("ann")
     (first, last, cents) = each(("W3", "W2", 75900), ("W2", "W3", 78900))
-    _ = swap_item(ann, add(ann, "TV55", [first, last], 2), "TV65")
-    expect put_line(ann, "TV65", 1).int_at("total_cents") == cents
-    expect contents(ann) == ["1 TV65", "1 {last}"]
+    _ = swap_item(ann, add_item(ann, "TV", [first, last], 2), "BigTV")
+    expect put_line(ann, "BigTV", 1).int_at("total_cents") == cents
+    expect contents(ann) == ["1 BigTV", "1 {last}"]
   })
 }
 
 test "swapping an item for itself counts as neither adding nor removing" {
-  with_two_tvs(() => {
+  with_tv_shop(() => {
     (ann, guest) = (sign_up("ann"), new_guest())
-    small = add(ann, "TV55")
-    _ = guest.client.delete("/cart/lines/{add(guest.client, "TV55")}")
-    expect swap_item(ann, small, "TV55", "acme", each(none, some(" "))).status() == 200
+    small = add_item(ann, "TV")
+    _ = guest.client.delete("/cart/lines/{add_item(guest.client, "TV")}")
+    expect swap_item(ann, small, "TV", "acme", each(none, some(" "))).status() == 200
     expect reasons(merge(ann, new_guest())) == []
     expect reasons(merge(ann, guest)) == ["stays_removed"] and contents(ann) == []
   })
 }
 
 test "a swap gets the first refusal that applies, and changes nothing" {
-  with_two_tvs(() => {
+  with_tv_shop(() => {
     ann = sign_up("ann")
-    (small, _) = (add(ann, "TV55", ["W2"]), add(ann, "TV65"))
-    _ = set_product("TV65", "item", 70000, [`"purchase_limit":1`])
+    (small, _) = (add_item(ann, "TV", ["W2"]), add_item(ann, "BigTV"))
+    _ = set_product("BigTV", "item", 70000, [shop.in_tvs, limited_to(1)])
     (warranty, before) = (id_of(ann, "W2"), ann.get("/cart"))
 
-    expect refusal_of(swap_item(ann, small, "TV65")) == "409 already_in_cart"
+    expect refusal_of(swap_item(ann, small, "BigTV")) == "409 already_in_cart"
     expect refusal_of(swap_item(ann, small, "Wrap")) == "422 wrong_kind"
-    for product in ["Mug", "TV65", "W2"] {
+    for product in ["Mug", "BigTV", "W2"] {
       expect refusal_of(swap_item(ann, warranty, product)) == "422 wrong_kind"
     }
 
@@ -213,7 +192,7 @@ test "a swap gets the first refusal that applies, and changes nothing" {
       expect refusal_of(swap_item(ann, id, "Jug")) == "422 unknown_product"
     }
 
-    for product in ["TV65", "Jug"] {
+    for product in ["BigTV", "Jug"] {
       expect swap_item(new_guest().client, small, product).status() == 404
     }
 
@@ -226,9 +205,9 @@ test "a swap gets the first refusal that applies, and changes nothing" {
 }
 
 test "a swap that a warranty wouldn't fit is refused, and counts in no later merge" {
-  shop.with_tv_shop(() => {
+  with_tv_shop(() => {
     (ann, guest) = (sign_up("ann"), new_guest())
-    (_, id) = (add(guest.client, "TV", ["W2"]), add(ann, "TV", ["Wrap", "W2"]))
+    (_, id) = (add_item(guest.client, "TV", ["W2"]), add_item(ann, "TV", ["Wrap", "W2"]))
     expect refusal_of(swap_item(ann, id, "Mug")) == "422 does_not_fit"
     expect reasons(merge(ann, guest)) == ["combined", "combined"]
     expect contents(ann) == ["1 TV", "1 W2", "1 Wrap"]
@@ -236,22 +215,22 @@ test "a swap that a warranty wouldn't fit is refused, and counts in no later mer
 }
 
 test "when two devices swap one item at once, it's swapped once" {
-  with_two_tvs(() => {
+  with_tv_shop(() => {
     ann = sign_up("ann")
-    small = add(ann, "TV55", ["W2"])
-    statuses = tasks.map_index(2, i => swap_item(ann, small, "TV65", "seller{i}").status())
-    expect statuses.sorted() == [200, 404] and contents(ann) == ["1 TV65", "1 W2"]
+    small = add_item(ann, "TV", ["W2"])
+    statuses = tasks.map_index(2, i => swap_item(ann, small, "BigTV", "seller{i}").status())
+    expect statuses.sorted() == [200, 404] and contents(ann) == ["1 BigTV", "1 W2"]
   })
 }
 
 test "a swap that's retried after a fault loses nothing" {
   set_time_limit(5m)
-  with_two_tvs(() => {
+  with_tv_shop(() => {
     ann = sign_up("ann")
-    small = add(ann, "TV55", ["W2"])
-    _ = simulate(() => swap_item(ann, small, "TV65"))
+    small = add_item(ann, "TV", ["W2"])
+    _ = simulate(() => swap_item(ann, small, "BigTV"))
 
-    _ = swap_item(ann, small, "TV65")
-    expect contents(ann) == ["1 TV65", "1 W2"] and reasons(merge(ann, new_guest())) == []
+    _ = swap_item(ann, small, "BigTV")
+    expect contents(ann) == ["1 BigTV", "1 W2"] and reasons(merge(ann, new_guest())) == []
   })
 }

@@ -2,8 +2,8 @@ import keys
 import tasks
 import server/scenarios { TestClient, anonymous, as_user, wait }
 import ./shop {
-  contents, enter_address, enter_coupon, merge, messages, new_guest, put_add_on, put_line, sign_up,
-  with_shop,
+  contents, enter_address, enter_coupon, limited_to, merge, messages, new_guest, put_add_on,
+  put_line, set_product, sign_up, with_shop,
 }
 
 with scenarios
@@ -110,9 +110,9 @@ test "an item that was added again isn't taken for removed, though a limit has s
     add_and_remove_console(if each(true, false) { ann } else { tablet.client })
     _ = put_line(if each(true, false) { ann } else { phone.client }, "console", 1)
 
-    shop.limit_consoles(0)
+    expect set_product("console", "item", 40000, [limited_to(0)]).status() == 200
     expect shop.reasons(merge(ann, phone)) == ["limited"]
-    shop.limit_consoles(2)
+    expect set_product("console", "item", 40000, [limited_to(2)]).status() == 200
     _ = merge(ann, tablet)
     expect shop.reasons(merge(ann, laptop)) == ["added"]
     expect messages(merge(ann, new_guest())) == [] and contents(ann) == ["1 console"]
@@ -125,9 +125,9 @@ test "the shopper and support agents read the same explanation later, and nobody
     _ = merge(ann, new_guest())
     _ = merge(sign_up("bo"), new_guest())
     _ = put_line(guest.client, "console", 2)
-    shop.limit_consoles(1)
+    expect set_product("console", "item", 40000, [limited_to(1)]).status() == 200
     reply = merge(ann, guest)
-    shop.limit_consoles(9)
+    expect set_product("console", "item", 40000, [limited_to(9)]).status() == 200
 
     id = reply.int_at("merge.id")
     expect ann.get("/merges/{id}").body == reply.json_at("merge")

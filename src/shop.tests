@@ -59,14 +59,6 @@ pub fn new_guest(name: Str = "a") -> Guest {
   Guest { client: as_user("{name}_guest").with_header("authorization", "Bearer {token}"), token }
 }
 
-pub fn limit_consoles(limit: Int) {
-  body = json.object().put("name", "Console").put("kind", "item").put("price_cents", 40000)
-  expect sign_in("admin")
-      .put("/products/console", body.put("purchase_limit", limit).finish())
-      .status()
-    == 200
-}
-
 // `terms` has any further fields, such as `"group":"warranty"`.
 pub fn set_product(id: Str, kind: Str, price_cents: Int, terms: [Str] = []) -> Reply {
   fields = "\"name\":\"{id}\",\"kind\":\"{kind}\",\"price_cents\":{price_cents}"
@@ -77,10 +69,13 @@ pub const in_tvs: Str = `"category":"tv"`
 pub const for_tvs: Str = `"fits":["tv"]`
 pub const a_warranty: Str = `"group":"warranty"`
 
-// W2 and W3 are alternative warranties, which fit the TV and not the Mug.
+pub fn limited_to(units: Int) -> Text { "\"purchase_limit\":{units}" }
+
+// W2 and W3 are alternative warranties, which fit both TVs and not the Mug.
 pub fn with_tv_shop(scene: fn()) {
   with_shop(() => {
     expect set_product("TV", "item", 50000, [in_tvs]).status() == 200
+    expect set_product("BigTV", "item", 70000, [in_tvs]).status() == 200
     expect set_product("Mug", "item", 900).status() == 200
     expect set_product("W2", "add_on", 5900, [a_warranty, for_tvs]).status() == 200
     expect set_product("W3", "add_on", 8900, [a_warranty, for_tvs]).status() == 200
@@ -89,20 +84,25 @@ pub fn with_tv_shop(scene: fn()) {
   })
 }
 
+// The fields that say what's being bought.
+fn item_fields(product: Str, seller: Str, personalization: Str?) -> json.Writer {
+  fields = json.object().put("product", product).put("seller", seller)
+  if personalization is some(text) { fields.put("personalization", text) } else { fields }
+}
+
 pub fn put_line(
   shopper: TestClient,
   product: Str,
   quantity: Int,
   seller: Str = "acme",
-  personalization: Str = "",
+  personalization: Str? = none,
+  add_on_to: Str? = none,
+  replace: Bool = false,
 ) -> Reply {
-  line = json.object().put("product", product).put("seller", seller).put("quantity", quantity)
-  shopper.put("/cart/lines", line.put("personalization", personalization).finish())
-}
-
-pub fn replace_add_on(shopper: TestClient, product: Str, quantity: Int, item_id: Str) -> Reply {
-  line = json.object().put("product", product).put("seller", "acme").put("quantity", quantity)
-  shopper.put("/cart/lines", line.put("add_on_to", item_id).put("replace", true).finish())
+  var line = item_fields(product, seller, personalization).put("quantity", quantity)
+  if add_on_to is some(id) { line = line.put("add_on_to", id) }
+  if replace { line = line.put("replace", true) }
+  shopper.put("/cart/lines", line.finish())
 }
 
 pub fn put_add_on(
@@ -110,13 +110,10 @@ pub fn put_add_on(
   product: Str,
   quantity: Int,
   item_id: Str,
-  personalization: Str = "",
+  personalization: Str? = none,
+  replace: Bool = false,
 ) -> Reply {
-  line = json.object().put("product", product).put("seller", "acme").put("quantity", quantity)
-  shopper.put(
-    "/cart/lines",
-    line.put("add_on_to", item_id).put("personalization", personalization).finish(),
-  )
+  put_line(shopper, product, quantity, "acme", personalization, item_id, replace)
 }
 
 pub fn swap_item(
@@ -126,10 +123,11 @@ pub fn swap_item(
   seller: Str = "acme",
   personalization: Str? = none,
 ) -> Reply {
-  var item = json.object().put("product", product).put("seller", seller)
-  if personalization is some(text) { item = item.put("personalization", text) }
-  shopper.post("/cart/lines/{id}/swap", item.finish())
+  shopper.post("/cart/lines/{id}/swap", item_fields(product, seller, personalization).finish())
 }
+
+// A refused request's status and code, like "409 over_limit".
+pub fn refusal_of(reply: Reply) -> Text { "{reply.status()} {reply.text_at("error")}" }
 
 // The cart's lines, each like "2 mug".
 pub fn contents(shopper: TestClient) -> List<Text> {
@@ -150,15 +148,21 @@ pub fn id_of(shopper: TestClient, product: Str) -> Text {
   panic("the cart has that product")
 }
 
-// Adds TVs, and then as many of each add-on. Returns the id of the TVs' line.
-pub fn add_tv(shopper: TestClient, add_ons: [Str], quantity: Int = 1) -> Text {
-  expect put_line(shopper, "TV", quantity).status() == 200
-  tv = id_of(shopper, "TV")
-  for product in add_ons {
-    expect put_add_on(shopper, product, quantity, tv).status() == 200
+// Adds an item, and then its add-ons in order. Returns the id of the item's line.
+pub fn add_item(
+  shopper: TestClient,
+  product: Str,
+  add_ons: [Str] = [],
+  quantity: Int = 1,
+  of_each_add_on: Int = 1,
+) -> Text {
+  expect put_line(shopper, product, quantity).status() == 200
+  id = id_of(shopper, product)
+  for add_on in add_ons {
+    expect put_add_on(shopper, add_on, of_each_add_on, id).status() == 200
   }
 
-  tv
+  id
 }
 
 // The products whose lines have that flag.
