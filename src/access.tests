@@ -2,7 +2,7 @@ import keys
 import server/access_test { Customer }
 import server/scenarios { Reply, TestClient, anonymous }
 import server/two_worlds
-import ./shop { enter_address, enter_coupon, put_add_on, put_line, with_shop }
+import ./shop { enter_coupon, in_salem, put_add_on, put_address, put_line, with_shop }
 
 with scenarios
 with Keys, keys.KeyChecks = shop.secrets()
@@ -27,7 +27,7 @@ fn set_up_shopper(name: Str) -> Customer {
       _ = put_add_on(client, "warranty", 1, item, replace: replace)
     }
 
-    _ = (enter_coupon(client, "five"), enter_address(client, "1 {name} Street"))
+    _ = (enter_coupon(client, "five"), put_address(client, in_salem("1 {name} Street")))
   }
 
   _ = (shop.merge(shopper, merged), shop.merge(shopper, shop.new_guest("{name}_empty")))
@@ -86,7 +86,8 @@ test "no reply to another shopper, a guest or a merchandiser depends on what Ann
 
 fn fill(shopper: TestClient, product: Str, code: Str, line1: Str) -> Reply {
   _ = (put_line(shopper, product, 2), enter_coupon(shopper, code))
-  enter_address(shopper, line1)
+  _ = put_address(shopper, in_salem(line1))
+  shopper.get("/cart")
 }
 
 fn remove_all(shopper: TestClient, cart: Reply) {

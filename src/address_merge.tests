@@ -6,7 +6,7 @@ import server/test_db
 import ./access
 import ./addresses { Address }
 import ./shop {
-  in_salem, new_guest, put_address, reasons, remove_address, sign_up, streets, with_shop,
+  in_oregon, in_salem, new_guest, put_address, reasons, remove_address, sign_up, streets, with_shop,
 }
 import ./spellings { Spelling }
 
@@ -189,7 +189,7 @@ test "an id removes the address that it's shown with, though another once had it
 // ## Typeset hyphens and apostrophes
 
 test "a typeset hyphen or apostrophe counts as a plain one" {
-  oak = Address { ..in_salem("1 Oak St"), recipient: "Ann O'Neil", postal_code: "97301-1234" }
+  oak = Address { ..in_oregon("1 Oak St"), recipient: "Ann O'Neil", postal_code: "97301-1234" }
   (plain, typeset) = each(
     (oak, Address { ..oak, postal_code: "97301\u{2011}1234" }),
     (oak, Address { ..oak, postal_code: "97301\u{2010}1234" }),
@@ -249,11 +249,11 @@ test "nor does a saved one, in this merge or in the next" {
 test "the explanation says when it's the saved spelling that gave way" {
   with_shop(() => {
     (ann, guest) = (sign_up("ann"), new_guest())
-    _ = shop.enter_address(ann, either)
-    for line1 in [s_park, spark] { _ = shop.enter_address(guest.client, line1) }
+    _ = put_address(ann, in_salem(either))
+    for line1 in [s_park, spark] { _ = put_address(guest.client, in_salem(line1)) }
     expect shop.messages(shop.merge(ann, guest)) == [
-      "Address Ann Lee, 100 S. Park Ave, Leeds, GB: added from the guest cart.",
-      "Address Ann Lee, 100 Spark Ave, Leeds, GB: kept once, since the saved cart had it as Ann Lee, 100 S.P.A.R.K. Ave, Leeds, GB.",
+      "Address Ann Lee, 100 S. Park Ave, Salem, US: added from the guest cart.",
+      "Address Ann Lee, 100 Spark Ave, Salem, US: kept once, since the saved cart had it as Ann Lee, 100 S.P.A.R.K. Ave, Salem, US.",
     ]
   })
 }
@@ -352,7 +352,7 @@ test "an older removal holds against the spelling that was removed" {
   (line1, id) = older_ids[each(0..older_ids.size)]
   with_shop(() => with db.Pool = db.new_pool(), db.Db = test_db.of_scene() {
     (ann, owner, guest) = (sign_up("ann"), shop.owner_of("ann"), new_guest())
-    _ = put_address(guest.client, in_salem(line1))
+    _ = put_address(guest.client, in_oregon(line1))
     _ = shop.put_line(ann, "mug", 1)  // This makes the cart's row.
     _ = db.execute(
       "insert into {access.removals(owner)} (subject, removed) values ({id}, nextval('tick'))"

@@ -1,10 +1,10 @@
+import json
 import keys
 import random
 import tasks
 import server/scenarios { anonymous, kill, start, wait }
 import ./shop {
-  contents, enter_address, enter_coupon, limited_to, put_add_on, put_line, set_product, sign_up,
-  with_shop,
+  contents, enter_coupon, limited_to, put_add_on, put_line, set_product, sign_up, with_shop,
 }
 
 with scenarios
@@ -114,10 +114,11 @@ test "a coupon stops counting when it expires or is made exclusive" {
 test "a cart holds an address once, as it was last spelled" {
   with_shop(() => {
     ann = sign_up("ann")
-    id = enter_address(ann, "1 high st").text_at("addresses.0.id")
-    expect enter_address(ann, "1 High Street").int_at("addresses.size") == 1
-    expect ann.get("/cart").text_at("addresses.0.address.line1") == "1 High Street"
-    expect enter_address(ann, " ").status() == 400
+    id = shop.put_address(ann, shop.in_salem("1 high st"))
+    body = json.encode(shop.in_salem("1 High Street"))  // This has the empty fields too.
+    expect ann.put("/cart/addresses", body).int_at("addresses.size") == 1
+    expect shop.streets(ann) == ["1 High Street"]
+    expect ann.put("/cart/addresses", body.replace("1 High Street", " ")).status() == 400
     expect ann.delete("/cart/addresses/{id}").int_at("addresses.size") == 0
     expect ann.delete("/cart/addresses/{id}").status() == 404
   })

@@ -2,7 +2,7 @@ import keys
 import tasks
 import server/scenarios { TestClient, anonymous, as_user, wait }
 import ./shop {
-  contents, enter_address, enter_coupon, limited_to, merge, messages, new_guest, put_add_on,
+  contents, enter_coupon, in_salem, limited_to, merge, messages, new_guest, put_add_on, put_address,
   put_line, set_product, sign_up, with_shop,
 }
 
@@ -230,22 +230,19 @@ test "other coupons are all kept, once each, unless they were removed or have ex
 test "duplicate addresses are folded together, and a removed one stays removed" {
   with_shop(() => {
     (ann, guest) = (sign_up("ann"), new_guest())
-    for line1 in ["1 High Street", "2 Old Road", "3 Mill Lane"] { _ = enter_address(ann, line1) }
-    moved_from = enter_address(guest.client, "2 old rd").text_at("addresses.0.id")
-    _ = guest.client.delete("/cart/addresses/{moved_from}")
-    for line1 in ["1 high st.", "4 New Road"] { _ = enter_address(guest.client, line1) }
+    for line1 in ["1 High Street", "2 Old Road", "3 Mill Lane"] {
+      _ = put_address(ann, in_salem(line1))
+    }
+
+    shop.remove_address(guest.client, put_address(guest.client, in_salem("2 old rd")))
+    for line1 in ["1 high st.", "4 New Road"] { _ = put_address(guest.client, in_salem(line1)) }
 
     expect messages(merge(ann, guest)) == [
-      "Address Ann Lee, 1 High Street, Leeds, GB: kept once, since the guest cart had it as Ann Lee, 1 high st., Leeds, GB.",
-      "Address Ann Lee, 2 Old Road, Leeds, GB: left out, because it was removed after it was last added.",
-      "Address Ann Lee, 4 New Road, Leeds, GB: added from the guest cart.",
+      "Address Ann Lee, 1 High Street, Salem, US: kept once, since the guest cart had it as Ann Lee, 1 high st., Salem, US.",
+      "Address Ann Lee, 2 Old Road, Salem, US: left out, because it was removed after it was last added.",
+      "Address Ann Lee, 4 New Road, Salem, US: added from the guest cart.",
     ]
-    cart = ann.get("/cart")
-    kept = List.filled_by(
-      cart.int_at("addresses.size"),
-      i => cart.text_at("addresses.{i}.address.line1"),
-    )
-    expect kept == ["3 Mill Lane", "1 High Street", "4 New Road"]
+    expect shop.streets(ann) == ["3 Mill Lane", "1 High Street", "4 New Road"]
   })
 }
 
@@ -293,7 +290,7 @@ test "whatever is done to a cart while it's read, the reply is the cart from bef
     shop.offer([("five", shop.five_off)])
     (ann, guest) = (sign_up("ann"), new_guest())
     _ = (put_line(guest.client, "console", 1), put_line(guest.client, "mug", 2))
-    _ = (enter_coupon(guest.client, "five"), enter_address(guest.client, "1 High Street"))
+    _ = (enter_coupon(guest.client, "five"), put_address(guest.client, in_salem("1 High Street")))
     _ = put_line(ann, "mug", 1)
 
     reader = if reads_guest { guest.client } else { ann }

@@ -3,7 +3,7 @@
 import keys
 import server/scenarios
 import server/test_db
-import ./shop { in_salem, new_guest, put_address, reasons, sign_up, streets, with_shop }
+import ./shop { in_oregon, new_guest, put_address, reasons, sign_up, streets, with_shop }
 
 with scenarios
 with Keys, keys.KeyChecks = shop.secrets()
@@ -61,9 +61,9 @@ test "an older removal keeps out what it did, until that's entered again" {
   )
   with_shop(() => {
     (ann, laptop, phone) = (sign_up("ann"), new_guest(), new_guest())
-    _ = put_address(laptop.client, in_salem(line1))
+    _ = put_address(laptop.client, in_oregon(line1))
     removal.save_as_anns_removal()
-    _ = put_address(phone.client, in_salem(line1))
+    _ = put_address(phone.client, in_oregon(line1))
 
     expect reasons(shop.merge(ann, laptop)) == ["stays_removed"] and streets(ann) == []
     expect reasons(shop.merge(ann, phone)) == ["added"] and streets(ann) == [line1]
@@ -73,7 +73,7 @@ test "an older removal keeps out what it did, until that's entered again" {
 test "several older removals hold in one merge" {
   with_shop(() => {
     (ann, guest) = (sign_up("ann"), new_guest())
-    for older in [apartment, o_neil] { _ = put_address(guest.client, in_salem(older.line1)) }
+    for older in [apartment, o_neil] { _ = put_address(guest.client, in_oregon(older.line1)) }
     for older in [apartment, o_neil] { older.save_as_anns_removal() }
     expect reasons(shop.merge(ann, guest)) == ["stays_removed", "stays_removed"]
     expect streets(ann) == []
@@ -83,7 +83,7 @@ test "several older removals hold in one merge" {
 test "an older removal of the standard spelling keeps out the others too" {
   with_shop(() => {
     (ann, guest) = (sign_up("ann"), new_guest())
-    _ = put_address(guest.client, in_salem(apartment.line1))
+    _ = put_address(guest.client, in_oregon(apartment.line1))
     apt.save_as_anns_removal()
     expect reasons(shop.merge(ann, guest)) == ["stays_removed"] and streets(ann) == []
   })
@@ -93,8 +93,8 @@ test "an address doesn't get past an older removal by being combined with anothe
   (saved, entered) = each((apt, apartment), (apartment, apt))
   with_shop(() => {
     (ann, guest) = (sign_up("ann"), new_guest())
-    _ = put_address(ann, in_salem(saved.line1))
-    _ = put_address(guest.client, in_salem(entered.line1))
+    _ = put_address(ann, in_oregon(saved.line1))
+    _ = put_address(guest.client, in_oregon(entered.line1))
     apartment.save_as_anns_removal()
     expect reasons(shop.merge(ann, guest)) == ["stays_removed"] and streets(ann) == []
   })
@@ -105,7 +105,7 @@ test "an older removal that has no outline still holds" {
   older = each(apartment, o_neil)
   with_shop(() => with db.Pool = db.new_pool(), db.Db = test_db.of_scene() {
     (ann, owner, guest) = (sign_up("ann"), shop.owner_of("ann"), new_guest())
-    _ = put_address(guest.client, in_salem(older.line1))
+    _ = put_address(guest.client, in_oregon(older.line1))
     _ = shop.put_line(ann, "mug", 1)  // This makes the cart's row.
     _ = db.execute(
       "insert into {access.removals(owner)} (subject, removed) values ({older.id}, nextval('tick'))"
@@ -118,8 +118,8 @@ test "an older removal that has no outline still holds" {
 test "a spelling that fits two streets doesn't carry an older removal from one to the other" {
   with_shop(() => {
     (ann, guest) = (sign_up("ann"), new_guest())
-    _ = put_address(ann, in_salem("1 O’Neil Ave N.E. (Suite 4)"))
-    _ = put_address(guest.client, in_salem("1 O’Neil Ave N #E (Suite 4)"))
+    _ = put_address(ann, in_oregon("1 O’Neil Ave N.E. (Suite 4)"))
+    _ = put_address(guest.client, in_oregon("1 O’Neil Ave N #E (Suite 4)"))
     north_east.save_as_anns_removal()
     expect reasons(shop.merge(ann, guest)) == ["stays_removed", "added"]
   })
@@ -129,11 +129,11 @@ test "an address can still be removed by the id that it had" {
   with_shop(() => {
     guest = new_guest().client
     for older in [apartment, apt, o_neil, la_ne, north_east] {
-      _ = put_address(guest, in_salem(older.line1))
+      _ = put_address(guest, in_oregon(older.line1))
       shop.remove_address(guest, older.id)
     }
 
-    _ = put_address(guest, in_salem("1 O’Neil Ave N.E. (Suite 4)"))
+    _ = put_address(guest, in_oregon("1 O’Neil Ave N.E. (Suite 4)"))
     shop.remove_address(guest, north_east.id)
   })
 }

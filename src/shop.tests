@@ -218,25 +218,25 @@ pub fn enter_coupon(shopper: TestClient, code: Str) -> Reply {
   shopper.put("/cart/coupons/{code}", "")
 }
 
-pub fn enter_address(shopper: TestClient, line1: Str) -> Reply {
-  address = json.object().put("recipient", "Ann Lee").put("line1", line1)
-  shopper.put("/cart/addresses", address.put("city", "Leeds").put("country", "GB").finish())
-}
-
 pub fn in_salem(line1: Str) -> Address {
-  Address {
-    recipient: "Ann Lee",
-    line1,
-    city: "Salem",
-    region: "OR",
-    postal_code: "97301",
-    country: "US",
-  }
+  Address { recipient: "Ann Lee", line1, city: "Salem", country: "US" }
 }
 
-// Returns the address's id.
+// The same, with a region and a postal code.
+pub fn in_oregon(line1: Str) -> Address {
+  Address { ..in_salem(line1), region: "OR", postal_code: "97301" }
+}
+
+// Leaves out the optional fields that are empty, and returns the address's id.
 pub fn put_address(shopper: TestClient, address: Address) -> Text {
-  cart = shopper.put("/cart/addresses", json.encode(address))
+  Address { recipient, line1, line2, city, region, postal_code, country } = address
+  var body = json.object().put("recipient", recipient).put("line1", line1)
+  body = body.put("city", city).put("country", country)
+  if not line2.is_empty() { body = body.put("line2", line2) }
+  if not region.is_empty() { body = body.put("region", region) }
+  if not postal_code.is_empty() { body = body.put("postal_code", postal_code) }
+
+  cart = shopper.put("/cart/addresses", body.finish())
   cart.text_at("addresses.{cart.int_at("addresses.size") - 1}.id")
 }
 
