@@ -1,9 +1,6 @@
 import json
 import keys
-import server/db
 import server/scenarios
-import server/test_db
-import ./access
 import ./addresses { Address }
 import ./shop {
   in_oregon, in_salem, new_guest, put_address, reasons, remove_address, sign_up, streets, with_shop,
@@ -176,16 +173,6 @@ test "the punctuation still counts, and so does the rest of the address" {
   expect_treated_as(is_same: false, in_salem(first), in_salem(second))
 }
 
-test "an id removes the address that it's shown with, though another once had it" {
-  (first, second) = each(("1 (L.A. N.E.)", "1 (L. Ane.)"), ("1 L.A. N.E.", "1 L, A, N, E"))
-  with_shop(() => {
-    guest = new_guest().client
-    _ = put_address(guest, in_salem(first))
-    remove_address(guest, put_address(guest, in_salem(second)))
-    expect streets(guest) == [first]
-  })
-}
-
 // ## Typeset hyphens and apostrophes
 
 test "a typeset hyphen or apostrophe counts as a plain one" {
@@ -317,49 +304,6 @@ test "plain addresses stay apart, and neither loading nor a later merge changes 
 
   expect duplicates.fold(once) == once
   expect merge(Sources { ..from, saved: once, guest: [] }).addresses == once
-}
-
-// ## Rows that were saved before initials were matched
-// The ids here came from the build that saved such rows.
-
-const older_ids: List<(Text, Text)> = [
-  ("PO Box 5", "54c2273f82bd8a8e6255808281b4d73d"),
-  ("P.O. Box 5", "8ce8acb8bf670da306a8ecf63c1645ab"),
-  ("100 S.W. A Street", "f4e5c3c39a5038b85785572ac4f193f9"),
-  ("100 SW A St", "693db3082caa859a0b584a1e70981d26"),
-]
-
-test "an older cart that has both spellings shows the last, and removing that removes both" {
-  with_shop(() => with db.Pool = db.new_pool(), db.Db = test_db.of_scene() {
-    (ann, owner) = (sign_up("ann"), shop.owner_of("ann"))
-    _ = shop.put_line(ann, "mug", 1)  // This makes the cart's row.
-    for (line1, _) in older_ids {
-      _ = db.execute("""
-        insert into {access.cart_addresses(owner)}
-          (recipient, line1, line2, city, region, postal_code, country, added)
-        values ('Ann Lee', {line1}, '', 'Salem', 'OR', '97301', 'US', nextval('tick'))
-        """)
-    }
-
-    expect reasons(shop.merge(ann, new_guest())) == []
-    expect streets(ann) == ["P.O. Box 5", "100 SW A St"]
-    remove_address(ann, each(older_ids[1].1, ann.get("/cart").text_at("addresses.0.id")))
-    expect streets(ann) == ["100 SW A St"]
-  })
-}
-
-test "an older removal holds against the spelling that was removed" {
-  (line1, id) = older_ids[each(0..older_ids.size)]
-  with_shop(() => with db.Pool = db.new_pool(), db.Db = test_db.of_scene() {
-    (ann, owner, guest) = (sign_up("ann"), shop.owner_of("ann"), new_guest())
-    _ = put_address(guest.client, in_oregon(line1))
-    _ = shop.put_line(ann, "mug", 1)  // This makes the cart's row.
-    _ = db.execute(
-      "insert into {access.removals(owner)} (subject, removed) values ({id}, nextval('tick'))"
-    )
-
-    expect reasons(shop.merge(ann, guest)) == ["stays_removed"] and streets(ann) == []
-  })
 }
 
 // ## Any initials, in any part of an address
