@@ -23,8 +23,14 @@ test "the database refuses to delete an item and leave its add-on" {
   })
 }
 
+// The migrations that come before the one with this text.
+fn steps_before(text: Str) -> [db.Step] {
+  at = Migrations.steps.find_where(step => step.statement().with_placeholders().contains(text))
+  Migrations.steps[..at else panic("a migration has that text")]
+}
+
 test "products that were stored before they had terms have none" {
-  shop.with_shop_from(Migrations.steps[..15], () => {
+  shop.with_shop_from(steps_before("add add_on_group"), () => {
     ann = sign_up("ann")
     expect ann.get("/products/warranty").body
       == `{"id":"warranty","name":"Warranty","kind":"add_on","price_cents":3000}`

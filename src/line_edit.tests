@@ -47,7 +47,7 @@ fn full(first: [(LineKey, Quantity)]) -> Lines {
   holding(first + rest)
 }
 
-test "the older refusals come first" {
+test "a raise is refused for its item, its limit and the cart's size before its fit or its group" {
   before = full([(mug(), 1), (on(mug(), "W4"), 1)])
   key = each(on(mug(), "W2"), on(mug(), "W4", "bolt"))
   expect set(key, 2, limit: 0).apply(before) fails :more_add_ons_than_items
