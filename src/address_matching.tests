@@ -199,3 +199,27 @@ test "entering initials another way respells the address, and its id still works
     expect streets(guest) == []
   })
 }
+
+test "a respelling that divides the words differently gets a new id" {
+  with_shop(() => {
+    guest = new_guest().client
+    first = put_address(guest, in_salem("12 Oak St (rear)"))
+    second = put_address(guest, in_salem("12 Oak St(rear)"))
+    expect streets(guest) == ["12 Oak St(rear)"] and second != first
+    expect guest.delete("/cart/addresses/{first}").status() == 404
+    remove_address(guest, second)
+  })
+}
+
+test "spellings that are standardized alike have one id, which the explanation gives" {
+  id = "190c80ded83949ec3736cb731dd8aa3b"
+  with_shop(() => {
+    (ann, guest) = (sign_up("ann"), new_guest())
+    expect put_address(ann, in_salem("12 Oak Street; Apartment 4\u{2013}B")) == id
+    expect put_address(guest.client, in_salem("12 oak st; apt #4-b")) == id
+
+    merged = shop.merge(ann, guest)
+    expect reasons(merged) == ["combined"] and merged.text_at("merge.changes.0.address_id") == id
+    expect streets(ann) == ["12 Oak Street; Apartment 4\u{2013}B"]
+  })
+}

@@ -124,7 +124,24 @@ test "a cart holds an address once, as it was last spelled" {
   })
 }
 
-// ## Sending back the personalization that's shown
+// ## Personalizations
+
+test "a NUL is refused last in setting a line and first in a swap, and a long text first in both" {
+  shop.with_tv_shop(() => {
+    guest = shop.new_guest().client
+    (mug, before) = (shop.add_item(guest, "Mug"), guest.get("/cart"))
+    (with_nul, too_long) = ("a\u{0}b", "a".repeat(201))
+
+    expect put_line(guest, "Mug", 1, personalization: with_nul).status() == 400
+    expect shop.refusal_of(put_line(guest, "Jug", 1, personalization: with_nul))
+      == "422 unknown_product"
+    expect shop.swap_item(guest, mug, "Jug", "acme", with_nul).status() == 400
+
+    expect put_line(guest, "Jug", 1, personalization: too_long).status() == 400
+    expect shop.swap_item(guest, mug, "Jug", "acme", too_long).status() == 400
+    expect guest.get("/cart").body == before.body
+  })
+}
 
 // This Hindi letter is stored as two characters.
 const za: Str = "\u{95b}"

@@ -82,6 +82,14 @@ test "terms that are malformed or on the wrong kind are refused, and change noth
   })
 }
 
+test "terms are checked against the kind that's sent, before that's compared with the stored one" {
+  with_tv_shop(() => {
+    expect shop.refusal_of(set_product("Mug", "add_on", 1, [shop.in_tvs])) == "422 wrong_kind"
+    expect shop.refusal_of(set_product("Mug", "add_on", 1)) == "409 kind_is_fixed"
+    expect anonymous().get("/products/Mug").int_at("price_cents") == 900
+  })
+}
+
 test "only merchandisers set coupons" {
   with_shop(() => {
     mel = hire("mel", "merchandiser")

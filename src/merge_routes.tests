@@ -225,6 +225,43 @@ test "other coupons are all kept, once each, unless they were removed or have ex
   })
 }
 
+test "a tie between a guest's coupons goes by entering in its cart, and by code in a merge" {
+  shop.with_tv_shop(() => {
+    two_off = `{"cents_off":200,"is_exclusive":false}`
+    shop.offer([("A", two_off), ("B", two_off)])
+    (ann, guest) = (sign_up("ann"), new_guest())
+    _ = (put_line(guest.client, "Mug", 1), enter_coupon(guest.client, "B"))
+    expect enter_coupon(guest.client, "A").int_at("total_cents") == 500
+
+    exclusive = two_off.replace("false", "true")
+    shop.offer([("A", exclusive), ("B", exclusive)])
+    expect shop.total(guest.client) == 700
+    expect guest.client.get("/cart").json_at("coupons")
+      == `[{"code":"B","is_applied":true},{"code":"A","is_applied":false}]`
+
+    reply = merge(ann, guest)
+    expect shop.reasons(reply) == ["added", "added", "not_combinable"]  // The Mug, A and B.
+    expect [1, 2].map(i => reply.text_at("merge.changes.{i}.code")) == ["A", "B"]
+    expect reply.json_at("cart.coupons") == `[{"code":"A","is_applied":true}]`
+    expect shop.total(ann) == 700
+  })
+}
+
+test "a saved coupon applies once the merge meets its minimum spend, and isn't listed" {
+  shop.with_tv_shop(() => {
+    shop.offer([("five", `{"cents_off":500,"min_spend_cents":1800,"is_exclusive":false}`)])
+    (ann, guest) = (sign_up("ann"), new_guest())
+    _ = (put_line(ann, "Mug", 1), put_line(guest.client, "Mug", 1, seller: "bolt"))
+    expect enter_coupon(ann, "five").json_at("coupons") == `[{"code":"FIVE","is_applied":false}]`
+    expect shop.total(ann) == 900
+
+    reply = merge(ann, guest)
+    expect reply.json_at("cart.coupons") == `[{"code":"FIVE","is_applied":true}]`
+    expect shop.total(ann) == 1300
+    expect messages(reply) == ["Mug from bolt: 1 added from the guest cart."]
+  })
+}
+
 // ## Addresses
 
 test "duplicate addresses are folded together, and a removed one stays removed" {
@@ -243,6 +280,25 @@ test "duplicate addresses are folded together, and a removed one stays removed" 
       "Address Ann Lee, 4 New Road, Salem, US: added from the guest cart.",
     ]
     expect shop.streets(ann) == ["3 Mill Lane", "1 High Street", "4 New Road"]
+  })
+}
+
+test "a merge with too many addresses changes nothing, and works once there's room" {
+  set_time_limit(5m)
+  shop.with_tv_shop(() => {
+    (ann, guest) = (sign_up("ann"), new_guest())
+    ids = List.filled_by(100, i => put_address(ann, in_salem("{i + 1} Oak St")))
+    _ = (put_line(guest.client, "Mug", 1), put_address(guest.client, in_salem("101 Oak St")))
+    (saved, browsed) = (ann.get("/cart"), guest.client.get("/cart"))
+
+    expect shop.refusal_of(merge(ann, guest)) == "409 cart_full"
+    expect ann.get("/cart").body == saved.body and guest.client.get("/cart").body == browsed.body
+    expect ann.get("/merges").int_at("items.size") == 0
+
+    shop.remove_address(ann, ids[0])
+    reply = merge(ann, guest)
+    expect reply.json_at("is_repeat") == "false" and shop.reasons(reply) == ["added", "added"]
+    expect reply.int_at("cart.addresses.size") == 100 and shop.total(ann) == 900
   })
 }
 
