@@ -3,6 +3,7 @@
 import json { Json }
 import sql { Row }
 import unicode
+import ./ids
 import ./outlines { Outline }
 import ./ticks { Tick }
 
@@ -52,9 +53,8 @@ pub spec fn Entered.comes_from(self, entries: [Entered]) -> Bool {
     and (any entry in entries { @matches(entry) and entry.added == @added })
 }
 
-// Names an address within a cart. Addresses with equal keys are duplicates, but so are some others,
-// such as "SW A St" and "S.W. A St", so compare their outlines.
-pub data AddressKey is Json {
+// What an id is a hash of.
+data AddressKey is Json {
   recipient: List<Text>,
   street: List<Text>,
   city: List<Text>,
@@ -63,7 +63,11 @@ pub data AddressKey is Json {
   country: Text,
 }
 
-pub fn Address.key(self) -> AddressKey { @standardized().key() }
+fn AddressKey.id(self) -> Text { ids.digest(json.encode(self)) }
+
+// Names an address within a cart. Addresses with equal ids are duplicates, but so are some others,
+// such as "SW A St" and "S.W. A St", so compare their outlines.
+pub fn Address.id(self) -> Text { @standardized().key().id() }
 
 // Two addresses are duplicates if their outlines match.
 pub fn Address.outline(self) -> Outline { @standardized().outline() }
@@ -141,10 +145,10 @@ fn is_punctuation(c: Char) -> Bool { c != '.' and unicode.is_punctuation_or_symb
 // ## What older builds saved and gave out
 // They didn't standardize an address, and only hashes of these were kept.
 
-pub fn Address.older_key(self) -> AddressKey { @as_typed().key() }
+pub fn Address.older_id(self) -> Text { @as_typed().key().id() }
 
 // Tells "P.O. Box" from "PO Box". The oldest removals are named by this.
-pub fn Address.spelled_key(self) -> AddressKey { @as_typed().key_by(words) }
+pub fn Address.spelled_id(self) -> Text { @as_typed().key_by(words).id() }
 
 pub fn Entered.older_outline(self) -> Outline {
   typed = @address.as_typed()

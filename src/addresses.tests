@@ -18,7 +18,7 @@ test "case, spacing, punctuation and abbreviations don't make another address" {
     Address { ..home, line1: "12 Main St., Apt #4", line2: "" },
     Address { ..home, postal_code: "k1a-0b1" },
   ] {
-    expect same.key() == home.key() and are_duplicates(same, home)
+    expect same.id() == home.id() and are_duplicates(same, home)
   }
 }
 
@@ -37,7 +37,7 @@ test "any other difference does" {
     Address { ..home, postal_code: "K1A 0B2" },
     Address { ..home, country: "US" },
   ]
-  expect Set.of(different.map(address => address.key())).size == different.size
+  expect Set.of(different.map(address => address.id())).size == different.size
   for a in different { expect different.count(b => are_duplicates(a, b)) == 1 }
 }
 
@@ -86,12 +86,12 @@ test "drawn pairs match just when they're the same address" (seed: u64) {
   (a, same) = spellings.same_pair(seed)
   expect are_duplicates(a, same) and are_duplicates(same, a)
   (b, other) = spellings.different_pair(seed)
-  expect not are_duplicates(b, other) and not are_duplicates(other, b) and b.key() != other.key()
+  expect not are_duplicates(b, other) and not are_duplicates(other, b) and b.id() != other.id()
 }
 
 test "letters that are set apart don't match the word that they'd spell" (seed: u64) {
   (a, other) = spellings.set_apart_pair(seed)
-  expect not are_duplicates(a, other) and a.key() != other.key()
+  expect not are_duplicates(a, other) and a.id() != other.id()
 }
 
 test "punctuation doesn't make an initial's period count" (seed: u64) {
@@ -106,7 +106,7 @@ test "punctuation doesn't stop a street word from being abbreviated" (seed: u64)
 
 test "an address has the id of its standard spelling" {
   (typed, standard) = each(("(Suite 4)", "(Ste 4)"), ("O’Neil 4\u{2011}B", "O'Neil 4-B"))
-  expect Address { ..home, line2: typed }.key() == Address { ..home, line2: standard }.key()
+  expect Address { ..home, line2: typed }.id() == Address { ..home, line2: standard }.id()
 }
 
 test "how hyphens and apostrophes are set doesn't make another address" (seed: u64) {

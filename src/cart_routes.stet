@@ -283,10 +283,10 @@ fn remove_address(shopper: Editor, edit tx: Tx, id: Text) -> CartView {
 
 // An id from an older reply or explanation still works, unless it's now another address's.
 fn find_address(cart: Cart, id: Str) -> Int? {
-  cart.addresses.find_where(entered => carts.address_id(entered.address.key()) == id)
+  cart.addresses.find_where(entered => entered.address.id() == id)
     else cart.addresses.find_where(entered => had_id(entered.address, id))
 }
 
 fn had_id(address: Address, id: Str) -> Bool {
-  carts.address_id(address.older_key()) == id or carts.spelling_id(address) == id
+  address.older_id() == id or address.spelled_id() == id
 }

@@ -67,7 +67,7 @@ pub fn show(edit tx: Tx, cart: Cart) -> CartView {
       is_applied: applied.has(coupon) and subtotal_cents >= coupon.min_spend_cents,
     }),
     addresses: cart.addresses.sorted_by(entry => entry.added).map(entry => {
-      AddressView { id: carts.address_id(entry.address.key()), address: entry.address }
+      AddressView { id: entry.address.id(), address: entry.address }
     }),
     subtotal_cents,
     discount_cents,

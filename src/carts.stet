@@ -1,17 +1,15 @@
 // Loads and saves carts. Every write to a cart holds the lock on its row in `cart`, so a cart's
 // edits and merges take turns.
-import codec
 import error
 import json
-import sha256
 import sql { Row }
 import server/auth { Owner }
 import server/db { Tx }
 import server/row
 import ./access
-import ./addresses { Address, AddressKey, Entered }
+import ./addresses { Address, Entered }
+import ./ids
 import ./lines { Item, Line, LineKey, Lines, Quantity, max_lines }
-import ./outlines { Outline }
 import ./products { Code }
 import ./ticks { Tick }
 import ./duplicates
@@ -23,20 +21,11 @@ pub data Cart {
 }
 
 // The same line has the same id in every cart, so an id still works after a merge.
-pub fn line_id(key: LineKey) -> Text { digest(json.encode((key.item, key.parent))) }
+pub fn line_id(key: LineKey) -> Text { ids.digest(json.encode((key.item, key.parent))) }
 
 pub fn parent_id(key: LineKey) -> Text? { key.parent.map(item => line_id(LineKey { item })) }
 
 pub fn coupon_id(code: Text) -> Text { "coupon:{code}" }
-
-pub fn address_id(key: AddressKey) -> Text { digest(json.encode(key)) }
-
-// Names an address as it was spelled.
-pub fn spelling_id(address: Address) -> Text { address_id(address.spelled_key()) }
-
-pub fn outline_id(outline: Outline) -> Text { digest(json.encode(outline)) }
-
-fn digest(text: Str) -> Text { codec.hex(sha256.sha256(text)[..16]) }
 
 // An account's cart is made when it's first needed. A guest's can go while its request waits here.
 pub fn lock(edit tx: Tx, owner: Owner) {

@@ -32,6 +32,6 @@ test "each plain address stays apart, under an id of its own, and loading again 
     expect plain.count(one => one.entered(0).matches(entry)) <= 1
   }
 
-  expect Set.of(kept.map(entry => entry.address.key())).size == kept.size
+  expect Set.of(kept.map(entry => entry.address.id())).size == kept.size
   expect fold(kept) == kept
 }

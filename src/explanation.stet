@@ -207,13 +207,13 @@ pub fn of_addresses(from: address_merge.Sources, merged: address_merge.Merged) -
       }
 
       message = "Address {one_line(address)}: {words}."
-      Change.address(AddressChange { reason, message, address_id: carts.address_id(address.key()) })
+      Change.address(AddressChange { reason, message, address_id: address.id() })
     })
 }
 
 spec fn Change.reports_address(self, outcome: address_merge.Outcome) -> Bool {
   self is :address(change)
-    and change.address_id == carts.address_id(outcome.shown.address.key())
+    and change.address_id == outcome.shown.address.id()
     and change.reason == outcome.reason
 }
 

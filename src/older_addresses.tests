@@ -8,7 +8,6 @@ import server/db
 import server/scenarios
 import server/test_db
 import ./access
-import ./carts
 import ./outlines { Outline }
 import ./shop {
   in_oregon, in_salem, new_guest, put_address, reasons, remove_address, sign_up, streets, with_shop,
@@ -37,7 +36,7 @@ fn Older.save_in_anns_cart(self) {
 
 fn Older.save_as_anns_removal(self) {
   gone = @outline.map(text => json.decode<Outline>(text))
-  subject = gone.map(carts.outline_id) else @id
+  subject = gone.map(outline => outline.id()) else @id
   store_for_ann(ann => """
     insert into {access.removals(ann)} (subject, removed, outline)
     values ({subject}, nextval('tick'), {gone.map(outline => json.AsText(outline))})

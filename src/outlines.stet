@@ -6,6 +6,7 @@ import bitset { BitSet }
 import codec
 import json { Json }
 import sha256
+import ./ids
 
 // An address's characters, and the offsets at which they're broken up. A removal's is kept for
 // good, so it has only a hash of the characters.
@@ -24,6 +25,9 @@ pub fn Outline.new(text: Str) -> Outline {
 
   Outline { characters: codec.hex(sha256.sha256(characters)), word_breaks, all_breaks }
 }
+
+// The subject of a removal of this address.
+pub fn Outline.id(self) -> Text { ids.digest(json.encode(self)) }
 
 // Each spelling has all the breaks that the other can't do without.
 pub fn Outline.matches(self, other: Outline) -> Bool {

@@ -25,7 +25,7 @@ pub fn record(edit tx: Tx, owner: Owner, subjects: [Text], now: Tick) {
 pub fn record_address(edit tx: Tx, owner: Owner, gone: Outline, now: Tick) {
   tx.execute("""
     insert into {access.removals(owner)} (subject, removed, outline)
-    values ({carts.outline_id(gone)}, {now}, {json.AsText(gone)})
+    values ({gone.id()}, {now}, {json.AsText(gone)})
     on conflict (owner, subject) do update set removed = excluded.removed
     """)
 }
@@ -84,7 +84,7 @@ pub fn find_addresses(edit tx: Tx, owner: Owner, held: [Entered]) -> List<(Outli
   older = held.map(entry => entry.older_outline())
   var by_subject = Map<Text, Outline>(), characters = Set<Text>()
   for at, entry in held {
-    by_subject[carts.spelling_id(entry.address)] = older[at]
+    by_subject[entry.address.spelled_id()] = older[at]
     characters.extend([entry.outline.characters, older[at].characters])
   }
 
