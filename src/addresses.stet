@@ -3,7 +3,6 @@
 import json { Json }
 import sql { Row }
 import unicode
-import ./address_words
 import ./outlines { Outline }
 import ./ticks { Tick }
 import ./wordings { Wording }
@@ -64,17 +63,4 @@ pub spec fn Entered.stands_for(self, other: Entered) -> Bool {
 pub spec fn Entered.comes_from(self, entries: [Entered]) -> Bool {
   (any entry in entries { @is_spelled_as(entry) })
     and (any entry in entries { @matches(entry) and entry.added == @added })
-}
-
-// ## What older builds saved and gave out
-// They didn't standardize an address, and only hashes of these were kept.
-
-pub fn Address.older_id(self) -> Text { @as_typed().id() }
-
-// Tells "P.O. Box" from "PO Box". The oldest removals are named by this.
-pub fn Address.spelled_id(self) -> Text { @as_typed().id_by(address_words.split) }
-
-pub fn Entered.older_outline(self) -> Outline {
-  typed = @address.as_typed()
-  if typed == typed.standardized() { @outline } else { typed.outline() }
 }

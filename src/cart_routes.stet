@@ -15,6 +15,7 @@ import ./coupons { Coupon }
 import ./line_edit { Edit }
 import ./line_swap { Swap }
 import ./lines { Item, LineKey, Lines, Quantity, Refusal }
+import ./older_addresses
 import ./products { Code }
 import ./removals
 import ./duplicates
@@ -284,9 +285,5 @@ fn remove_address(shopper: Editor, edit tx: Tx, id: Text) -> CartView {
 // An id from an older reply or explanation still works, unless it's now another address's.
 fn find_address(cart: Cart, id: Str) -> Int? {
   cart.addresses.find_where(entered => entered.address.id() == id)
-    else cart.addresses.find_where(entered => had_id(entered.address, id))
-}
-
-fn had_id(address: Address, id: Str) -> Bool {
-  address.older_id() == id or address.spelled_id() == id
+    else cart.addresses.find_where(entered => older_addresses.had_id(entered.address, id))
 }

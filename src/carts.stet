@@ -188,7 +188,7 @@ fn load_addresses(edit tx: Tx, owner: Owner) -> List<Entered> {
     from {access.cart_addresses(owner)} order by added
     """)
 
-  // An older cart may hold several spellings of one address.
+  // An older cart may hold several spellings of one address (older_addresses.stet).
   duplicates.fold(rows.map(stored => Entered(stored.address, stored.added)))
 }
 

@@ -35,17 +35,3 @@ pub fn Outline.matches(self, other: Outline) -> Bool {
     and other.all_breaks.has_all(@word_breaks)
     and @all_breaks.has_all(other.word_breaks)
 }
-
-// Stands in for a spelling that's only known to match this one.
-pub fn Outline.narrowest_match(self) -> Outline {
-  claim result.matches(self)
-
-  // Whichever spelling that was, it would match all that this does.
-  claim every unknown: Outline {
-    every other: Outline {
-      if unknown.matches(self) and result.matches(other) { unknown.matches(other) }
-    }
-  }
-
-  Outline { characters: @characters, word_breaks: @all_breaks, all_breaks: @word_breaks }
-}

@@ -7,6 +7,7 @@ import server/db { Tx }
 import ./access
 import ./addresses { Entered }
 import ./carts { Cart }
+import ./older_addresses
 import ./outlines { Outline }
 import ./ticks { Tick }
 
@@ -78,50 +79,18 @@ pub fn find<K: Key + Copy + Owned>(
 
 data AddressRemoval is Row { subject: Text, removed: Tick, outline: json.AsText<Outline>? }
 
-// Returns the removals that might match one of `held`. The oldest have no outline, so they're only
-// found by the spelling that was removed.
+// Returns the removals that might match one of `held`, whichever build saved them.
 pub fn find_addresses(edit tx: Tx, owner: Owner, held: [Entered]) -> List<(Outline, Tick)> {
-  older = held.map(entry => entry.older_outline())
-  var by_subject = Map<Text, Outline>(), characters = Set<Text>()
-  for at, entry in held {
-    by_subject[entry.address.spelled_id()] = older[at]
-    characters.extend([entry.outline.characters, older[at].characters])
-  }
-
+  older = older_addresses.Lookup(held)
+  characters = Set.of(held.map(entry => copy entry.outline.characters) + older.characters())
   rows = tx.all<AddressRemoval>("""
     select subject, removed, outline from {access.removals(owner)}
-    where subject = any({by_subject.keys()}) or outline ->> 'characters' = any({characters.keys()})
+    where subject = any({older.subjects()}) or outline ->> 'characters' = any({characters.keys()})
     """)
-  found = rows.map(
-    removal => (copy (removal.outline?.value else by_subject[removal.subject]), removal.removed)
-  )
+  found = rows.map(removal => {
+    gone = removal.outline?.value else older.outline_of(removal.subject)
+    (copy gone, removal.removed)
+  })
 
-  var restated = List<(Outline, Tick)>()
-  for at, entry in held {
-    if older[at] != entry.outline and restate(found, older[at], entry) is some(removal) {
-      restated.push(removal)
-    }
-  }
-
-  found + restated
-}
-
-// A removal that was saved before addresses were standardized may match only an entry's `older`
-// outline. This returns the last of those, with an outline that matches the entry as it is now.
-fn restate(found: [(Outline, Tick)], older: Outline, entry: Entered) -> (Outline, Tick)? {
-  // Whatever kept the entry out still does.
-  claim every removal in found {
-    if removal.0.matches(older) {
-      result is some(restated) and restated.0.matches(entry.outline) and restated.1 >= removal.1
-    }
-  }
-
-  // No removal is made up, or made later.
-  claim if result is some(restated) {
-    any removal in found { removal.0.matches(older) and removal.1 == restated.1 }
-  }
-
-  matching = found.filter(removal => removal.0.matches(older))
-  (gone, removed) = try matching.max_by(removal => removal.1)
-  some((if gone == older { copy entry.outline } else { entry.outline.narrowest_match() }, removed))
+  found + older.restated(found)
 }
