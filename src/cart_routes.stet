@@ -7,18 +7,20 @@ import server/http { Anyone, SignedIn }
 import server/rate
 import server/verbs { Verbs }
 import ./access { Editor }
+import ./add_ons { Terms }
 import ./addresses { Address, Entered }
 import ./cart_view { CartView }
 import ./carts { Cart }
 import ./catalog
 import ./coupons { Coupon }
+import ./duplicates
 import ./line_edit { Edit }
 import ./line_swap { Swap }
 import ./lines { Item, LineKey, Lines, Quantity, Refusal }
 import ./older_addresses
-import ./products { Code }
+import ./products { Code, Product }
 import ./removals
-import ./duplicates
+import ./ticks { Tick }
 
 pub fn add_routes(edit router: http.Router<Text>) {
   router.change("POST /guests", add_guest)
@@ -76,9 +78,9 @@ data WantedLine is Json {
 }
 
 // Returns the cart's line, if this names it just as it's shown.
-fn WantedLine.shown_in(self, cart: Cart) -> LineKey? {
+fn WantedLine.shown_in(self, held: Lines) -> LineKey? {
   item = Item { product: @product, seller: @seller, personalization: @personalization }
-  for key, _ in cart.lines.by_key {
+  for key, _ in held.by_key {
     if key.item == item and carts.parent_id(key) == @add_on_to { return key }
   }
 
@@ -95,10 +97,9 @@ fn set_line(shopper: Editor, edit tx: Tx, wanted: WantedLine) -> CartView {
       }
   }
 
-  saved = carts.update(edit tx, shopper.owner(), (same, cart, now) => {
-    check_length(wanted.personalization, wanted.shown_in(cart))
-    known = catalog.load_for_edit(edit same, cart.lines, wanted.product)
-    product = known.products.get(wanted.product) else fail unknown_product()
+  change_lines(edit tx, shopper, (same, held, now) => {
+    check_length(wanted.personalization, wanted.shown_in(held))
+    (product, terms) = look_up(edit same, held, wanted.product)
     if (product.kind is :add_on) != (wanted.add_on_to is not none) {
       fail error.new(
         422,
@@ -109,7 +110,7 @@ fn set_line(shopper: Editor, edit tx: Tx, wanted: WantedLine) -> CartView {
 
     key = LineKey {
       item: Item(wanted.product, wanted.seller, wanted.personalization),
-      parent: wanted.add_on_to.map(id => find_item(cart, id)),
+      parent: wanted.add_on_to.map(id => find_item(held, id)),
     }
 
     change = Edit {
@@ -118,16 +119,11 @@ fn set_line(shopper: Editor, edit tx: Tx, wanted: WantedLine) -> CartView {
       now,
       replace: wanted.replace,
       limit: product.purchase_limit,
-      terms: known.add_on_terms(),
+      terms,
     }
 
-    edited = change.apply(cart.lines) catch refusal { fail line_error(refusal) }
-    gone = cart.lines.by_key.keys().filter(other => not edited.by_key.has(other))
-    removals.record(edit same, shopper.owner(), gone.map(carts.line_id), now)
-    cart.lines = edited
+    change.apply(held)
   })
-
-  cart_view.show(edit tx, saved)
 }
 
 // Postgres refuses a NUL too, but a swap's 400 has to come before its other refusals.
@@ -150,12 +146,11 @@ fn swap_item(shopper: Editor, edit tx: Tx, id: Str, wanted: WantedItem) -> CartV
     last Swap.apply returned left and identical(cart.lines, left)
   }
 
-  saved = carts.update(edit tx, shopper.owner(), (same, cart, now) => {
-    found = find_line(cart, id)
+  change_lines(edit tx, shopper, (same, held, now) => {
+    found = find_line(held, id)
     check_length(wanted.personalization, found)
     line = error.found(found)
-    known = catalog.load_for_edit(edit same, cart.lines, wanted.product)
-    product = known.products.get(wanted.product) else fail unknown_product()
+    (product, terms) = look_up(edit same, held, wanted.product)
     if line.parent is not none or product.kind is :add_on {
       fail error.new(422, "Only an item can be swapped, and only for an item.", code: "wrong_kind")
     }
@@ -164,22 +159,38 @@ fn swap_item(shopper: Editor, edit tx: Tx, id: Str, wanted: WantedItem) -> CartV
       from: line.item,
       to: Item(wanted.product, wanted.seller, wanted.personalization),
       now,
-      later: carts.next_ticks(edit same, cart.lines.add_ons_of(line.item).size),
+      later: carts.next_ticks(edit same, held.add_ons_of(line.item).size),
       limit: product.purchase_limit,
-      terms: known.add_on_terms(),
+      terms,
     }
 
-    swapped = change.apply(cart.lines) catch refusal { fail line_error(refusal) }
-    gone = cart.lines.by_key.keys().filter(other => not swapped.by_key.has(other))
+    change.apply(held)
+  })
+}
+
+// Gives the cart the lines that `change` returns. Any that it drops count as the shopper's
+// removals.
+fn change_lines(
+  edit tx: Tx,
+  shopper: Editor,
+  change: fn(edit Tx, Lines, Tick) -> Lines fails error.Error | Refusal,
+) -> CartView {
+  saved = carts.update(edit tx, shopper.owner(), (same, cart, now) => {
+    changed = change(edit same, cart.lines, now) catch Refusal(why) { fail line_error(why) }
+    gone = cart.lines.by_key.keys().filter(key => not changed.by_key.has(key))
     removals.record(edit same, shopper.owner(), gone.map(carts.line_id), now)
-    cart.lines = swapped
+    cart.lines = changed
   })
 
   cart_view.show(edit tx, saved)
 }
 
-fn unknown_product() -> error.Error {
-  error.new(422, "There's no such product.", code: "unknown_product")
+// Returns the product that's asked for, with the terms of that and of the cart's products.
+fn look_up(edit tx: Tx, held: Lines, id: Code) -> (Product, Terms) {
+  known = catalog.load_for_edit(edit tx, held, id)
+  product = known.products.get(id)
+    else fail error.new(422, "There's no such product.", code: "unknown_product")
+  (copy product, known.add_on_terms())
 }
 
 fn line_error(refusal: Refusal) -> error.Error {
@@ -205,23 +216,23 @@ fn remove_line(shopper: Editor, edit tx: Tx, id: Str) -> CartView {
   }
 
   saved = carts.update(edit tx, shopper.owner(), (same, cart, now) => {
-    gone = cart.lines.remove(error.found(find_line(cart, id)))
+    gone = cart.lines.remove(error.found(find_line(cart.lines, id)))
     removals.record(edit same, shopper.owner(), gone.map(carts.line_id), now)
   })
 
   cart_view.show(edit tx, saved)
 }
 
-fn find_line(cart: Cart, id: Str) -> LineKey? {
-  for key, _ in cart.lines.by_key {
+fn find_line(held: Lines, id: Str) -> LineKey? {
+  for key, _ in held.by_key {
     if carts.line_id(key) == id { return key }
   }
 
   none
 }
 
-fn find_item(cart: Cart, id: Str) -> Item {
-  if find_line(cart, id) is some(key) and key.parent is none { return key.item }
+fn find_item(held: Lines, id: Str) -> Item {
+  if find_line(held, id) is some(key) and key.parent is none { return key.item }
   fail error.new(422, "add_on_to isn't an item in this cart.", code: "unknown_item")
 }
 
