@@ -18,6 +18,7 @@ import ./line_edit { Edit }
 import ./line_swap { Swap }
 import ./lines { Item, LineKey, Lines, Quantity, Refusal }
 import ./older_addresses
+import ./personalizations { WithoutNul }
 import ./products { Code, Product }
 import ./removals
 import ./ticks { Tick }
@@ -57,17 +58,6 @@ fn show_cart(shopper: SignedIn<Text>, edit tx: Tx) -> CartView {
 
 // ## Lines
 
-const max_personalization = 200
-
-// Normalizing can make a text longer, so the one that the `edited` line has is taken at any length.
-fn check_length(personalization: Str, edited: LineKey?) {
-  if personalization.char_count() <= max_personalization { return }
-  if edited is some(line) and line.item.personalization == personalization { return }
-
-  too_long = error.bad_request("must have at most {max_personalization} characters")
-  fail error.with_field(too_long, "personalization")
-}
-
 data WantedLine is Json {
   product: Code,
   seller: Code,
@@ -77,14 +67,15 @@ data WantedLine is Json {
   replace: Bool = false,
 }
 
-// Returns the cart's line, if this names it just as it's shown.
-fn WantedLine.shown_in(self, held: Lines) -> LineKey? {
-  item = Item { product: @product, seller: @seller, personalization: @personalization }
-  for key, _ in held.by_key {
-    if key.item == item and carts.parent_id(key) == @add_on_to { return key }
-  }
-
-  none
+// Whether the cart shows this line with the very personalization that was sent, before that's
+// normalized.
+fn WantedLine.is_shown_in(self, held: Lines) -> Bool {
+  held.by_key.any((key, _) => {
+    key.item.product == @product
+      and key.item.seller == @seller
+      and key.item.personalization == @personalization
+      and carts.parent_id(key) == @add_on_to
+  })
 }
 
 fn set_line(shopper: Editor, edit tx: Tx, wanted: WantedLine) -> CartView {
@@ -98,7 +89,7 @@ fn set_line(shopper: Editor, edit tx: Tx, wanted: WantedLine) -> CartView {
   }
 
   change_lines(edit tx, shopper, (same, held, now) => {
-    check_length(wanted.personalization, wanted.shown_in(held))
+    personalizations.check_length(wanted.personalization, wanted.is_shown_in(held))
     (product, terms) = look_up(edit same, held, wanted.product)
     if (product.kind is :add_on) != (wanted.add_on_to is not none) {
       fail error.new(
@@ -126,10 +117,7 @@ fn set_line(shopper: Editor, edit tx: Tx, wanted: WantedLine) -> CartView {
   })
 }
 
-// Postgres refuses a NUL too, but a swap's 400 has to come before its other refusals.
-type Storable = Text where not it.has(0), "can't have a NUL"
-
-data WantedItem is Json { product: Code, seller: Code, personalization: Storable = "" }
+data WantedItem is Json { product: Code, seller: Code, personalization: WithoutNul = "" }
 
 fn swap_item(shopper: Editor, edit tx: Tx, id: Str, wanted: WantedItem) -> CartView {
   // Just the lines that were swapped out are remembered as this shopper's removals.
@@ -148,7 +136,8 @@ fn swap_item(shopper: Editor, edit tx: Tx, id: Str, wanted: WantedItem) -> CartV
 
   change_lines(edit tx, shopper, (same, held, now) => {
     found = find_line(held, id)
-    check_length(wanted.personalization, found)
+    is_shown = found is some(key) and key.item.personalization == wanted.personalization
+    personalizations.check_length(wanted.personalization, is_shown)
     line = error.found(found)
     (product, terms) = look_up(edit same, held, wanted.product)
     if line.parent is not none or product.kind is :add_on {

@@ -1,6 +1,6 @@
 // A cart's lines, and what a shopper can do to them.
 import json { Json }
-import unicode
+import ./personalizations
 import ./products { Code, Units }
 import ./ticks { Tick }
 
@@ -8,10 +8,8 @@ import ./ticks { Tick }
 pub data Item is Json { product: Code, seller: Code, personalization: Text }
 pub Item is Ordered
 
-// Case counts, since it would be engraved as it's typed. The spaces at the ends don't, and nor does
-// how a keyboard encodes an accent.
 pub fn Item.new(product: Code, seller: Code, personalization: Str = "") -> Item {
-  Item { product, seller, personalization: unicode.nfc(unicode.trim(personalization)) }
+  Item { product, seller, personalization: personalizations.normalize(personalization) }
 }
 
 // Two lines match if their keys are equal. An add-on's `parent` is the item that it belongs to, so
