@@ -1,6 +1,6 @@
 // Merges two carts' addresses, and says what became of each.
 import ./addresses { Entered }
-import ./duplicates { Group, Groups }
+import ./duplicates { Cluster, Clusters }
 import ./outlines { Outline }
 import ./ticks { Tick }
 
@@ -34,14 +34,14 @@ pub fn merge(from: Sources) -> Merged {
   claim every outcome in result.outcomes { from.explains(outcome, result.addresses) }
 
   // The saved cart's come first, so that its spellings are shown.
-  paired = Groups(from.saved + from.guest)
+  paired = Clusters(from.saved + from.guest)
   left = from.survivors(paired)
   proof duplicates.nothing_is_made_up(left, from.entries())
   Merged { addresses: left.shown(), outcomes: from.outcomes(paired, left) }
 }
 
-fn Sources.survivors(self, paired: Groups) -> Groups {
-  claim every group in result.all { not @was_removed_last(group.shown) }
+fn Sources.survivors(self, paired: Clusters) -> Clusters {
+  claim every cluster in result.all { not @was_removed_last(cluster.shown) }
   claim every entry: Entered {
     if result.has(entry) { paired.has(entry) }
   }
@@ -56,20 +56,20 @@ fn Sources.survivors(self, paired: Groups) -> Groups {
     .members()
     .filter(member => not @stays_removed(member))
   prove every entry in spared { paired.has(entry) }
-  prove every group in paired.all {
-    every member in group.members {
-      if @was_removed_last(group.shown) { @was_removed_last(member) or member.is_in(spared) }
+  prove every cluster in paired.all {
+    every member in cluster.members {
+      if @was_removed_last(cluster.shown) { @was_removed_last(member) or member.is_in(spared) }
     }
   }
 
   for at, entry in spared {
-    invariant every group in kept.all { not @was_removed_last(group.shown) }
+    invariant every cluster in kept.all { not @was_removed_last(cluster.shown) }
     invariant every held: Entered {
       if kept.has(held) { paired.has(held) }
     }
 
-    invariant every group in paired.all {
-      every member in group.members { kept.has(member) or @was_removed_last(group.shown) }
+    invariant every cluster in paired.all {
+      every member in cluster.members { kept.has(member) or @was_removed_last(cluster.shown) }
     }
 
     invariant every done in spared[..at] { kept.has(done) }
@@ -86,9 +86,9 @@ fn Sources.stays_removed(self, entry: Entered) -> Bool {
   @removed.any(((outline, at)) => at > entry.added and outline.matches(entry.outline))
 }
 
-fn Sources.outcomes(self, paired: Groups, left: Groups) -> List<Outcome> {
-  proved require every group in paired.all { group.is_made_of(@entries()) }
-  proved require every group in left.all { group.is_made_of(@entries()) }
+fn Sources.outcomes(self, paired: Clusters, left: Clusters) -> List<Outcome> {
+  proved require every cluster in paired.all { cluster.is_made_of(@entries()) }
+  proved require every cluster in left.all { cluster.is_made_of(@entries()) }
   proved require @spares_all_it_should(paired, left)
 
   claim every entry: Entered {
@@ -99,9 +99,9 @@ fn Sources.outcomes(self, paired: Groups, left: Groups) -> List<Outcome> {
 
   claim every outcome in result { @explains(outcome, left.shown()) }
 
-  staying = left.all.map(group => @kept_outcome(group))
-  gone = paired.all.filter(group => @stays_removed(group.shown))
-  going = gone.map(group => @removed_outcome(group))
+  staying = left.all.map(cluster => @kept_outcome(cluster))
+  gone = paired.all.filter(cluster => @stays_removed(cluster.shown))
+  going = gone.map(cluster => @removed_outcome(cluster))
   prove every outcome in staying { @explains(outcome, left.shown()) }
   prove every outcome in going { @explains(outcome, left.shown()) }
   prove every entry: Entered {
@@ -110,8 +110,8 @@ fn Sources.outcomes(self, paired: Groups, left: Groups) -> List<Outcome> {
     }
   }
 
-  prove every at, group in gone {
-    every member in group.members {
+  prove every at, cluster in gone {
+    every member in cluster.members {
       if @was_removed_last(member) { member.is_in(going[at].members) }
     }
   }
@@ -125,24 +125,27 @@ fn Sources.outcomes(self, paired: Groups, left: Groups) -> List<Outcome> {
   staying + going
 }
 
-fn Sources.kept_outcome(self, group: Group) -> Outcome {
-  reason: Reason = match group.members {
+fn Sources.kept_outcome(self, cluster: Cluster) -> Outcome {
+  reason: Reason = match cluster.members {
     [only] => if @saved.has(only) { :kept } else { :added }
     else => :combined
   }
 
-  Outcome { reason, shown: group.shown, members: group.members }
+  Outcome { reason, shown: cluster.shown, members: cluster.members }
 }
 
-fn Sources.removed_outcome(self, group: Group) -> Outcome {
-  claim result.reason is :stays_removed and identical(result.shown, group.shown)
-  claim every member in result.members { member.is_in(group.members) and @was_removed_last(member) }
-  claim every member in group.members {
+fn Sources.removed_outcome(self, cluster: Cluster) -> Outcome {
+  claim result.reason is :stays_removed and identical(result.shown, cluster.shown)
+  claim every member in result.members {
+    member.is_in(cluster.members) and @was_removed_last(member)
+  }
+
+  claim every member in cluster.members {
     if @was_removed_last(member) { member.is_in(result.members) }
   }
 
-  members = group.members.filter(member => @stays_removed(member))
-  Outcome { reason: :stays_removed, shown: group.shown, members }
+  members = cluster.members.filter(member => @stays_removed(member))
+  Outcome { reason: :stays_removed, shown: cluster.shown, members }
 }
 
 // ## The terms of the claims
@@ -165,10 +168,10 @@ spec fn Sources.explains(self, outcome: Outcome, merged: [Entered]) -> Bool {
   }
 }
 
-spec fn Sources.spares_all_it_should(self, paired: Groups, left: Groups) -> Bool {
-  every group in paired.all {
-    every member in group.members {
-      left.has(member) or (@was_removed_last(member) and @was_removed_last(group.shown))
+spec fn Sources.spares_all_it_should(self, paired: Clusters, left: Clusters) -> Bool {
+  every cluster in paired.all {
+    every member in cluster.members {
+      left.has(member) or (@was_removed_last(member) and @was_removed_last(cluster.shown))
     }
   }
 }

@@ -41,7 +41,7 @@ pub fn show(edit tx: Tx, cart: Cart) -> CartView {
   terms = known.add_on_terms()
   totals = terms.totals(cart.lines)
   subtotal_cents = known.subtotal_cents(cart.lines)
-  (held, now) = (known.terms_of(cart.coupons), Clock.now())
+  (held, now) = (known.coupons_of(cart.coupons), Clock.now())
   applied = coupons.best(held.filter(coupon => not coupon.has_expired(now)), subtotal_cents)
   discount_cents = coupons.savings(applied, subtotal_cents)
   CartView {

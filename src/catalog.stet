@@ -14,8 +14,8 @@ pub data Catalog { products: Map<Text, Product>, coupons: Map<Text, Coupon> }
 pub fn load(edit tx: Tx, of: [Cart]) -> Catalog {
   products = load_products(edit tx, of.flat_map(cart => products_in(cart.lines)))
   codes = of.flat_map(cart => cart.coupons.keys())
-  terms = tx.all<Coupon>("select * from {access.all_coupons()} where code = any({codes})")
-  Catalog { products, coupons: Map.of(terms, coupon => (copy coupon.code, copy coupon)) }
+  found = tx.all<Coupon>("select * from {access.all_coupons()} where code = any({codes})")
+  Catalog { products, coupons: Map.of(found, coupon => (copy coupon.code, copy coupon)) }
 }
 
 // Loads what's needed to set a line of `product`, which is left out if there's none.
@@ -50,6 +50,6 @@ pub fn Catalog.add_on_terms(self) -> Terms {
 }
 
 // Returns a cart's coupons, in the order that they were entered.
-pub fn Catalog.terms_of(self, held: Map<Text, Tick>) -> List<Coupon> {
+pub fn Catalog.coupons_of(self, held: Map<Text, Tick>) -> List<Coupon> {
   held.keys().sorted_by(code => held[code]).map(code => copy @coupons[code])
 }

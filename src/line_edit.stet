@@ -136,6 +136,7 @@ fn Edit.refusal(self, after: Lines) -> Refusal? {
 
 // ## The terms of the claims
 
+// This has 500 and not `max_lines`, so that a slip in that constant would break the claim.
 spec fn Edit.breaks_a_rule(self, after: Lines) -> Bool {
   (@limit is some(most) and after.total(@key.item.product) > most)
     or after.by_key.size > 500
