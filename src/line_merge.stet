@@ -25,7 +25,7 @@ pub type Reason =
   | does_not_fit
   | replaced
 
-pub data Merged { lines: Lines, reasons: Map<LineKey, Reason>, totals: Totals = Totals {} }
+pub data Merged { lines: Lines, reasons: Map<LineKey, Reason> }
 
 pub fn merge(from: Sources) -> Merged {
   // No line gets more than the larger of its two quantities.
@@ -75,7 +75,7 @@ pub fn merge(from: Sources) -> Merged {
 
   claim every key, _ in result.reasons { from.larger(key) > 0 }
 
-  var merged = Merged { lines: Lines(), reasons: Map() }
+  var merged = Merged { lines: Lines(), reasons: Map() }, totals = Totals {}
 
   // Where lines compete for a limit or a group, the shopper's latest choice is served first.
   keys = from.keys().sorted_by(key => from.history(key).last_added()).reversed()
@@ -84,14 +84,14 @@ pub fn merge(from: Sources) -> Merged {
   }
 
   for at, key in keys {
-    invariant merged.is_right_so_far(from)
+    invariant merged.is_right_so_far(from, totals)
     invariant every done, _ in merged.reasons { done.parent is none and keys[..at].has(done) }
 
-    if key.parent is none { merged.settle(from, key) }
+    if key.parent is none { merged.settle(edit totals, from, key) }
   }
 
   for at, key in keys {
-    invariant merged.is_right_so_far(from)
+    invariant merged.is_right_so_far(from, totals)
     invariant every item in keys {
       if item.parent is none { merged.reasons.has(item) }
     }
@@ -99,7 +99,7 @@ pub fn merge(from: Sources) -> Merged {
     invariant every done in keys[..at] { merged.reasons.has(done) }
     invariant every done, _ in merged.reasons { done.parent is none or keys[..at].has(done) }
 
-    if key.parent is not none { merged.settle(from, key) }
+    if key.parent is not none { merged.settle(edit totals, from, key) }
   }
 
   merged
@@ -118,21 +118,22 @@ pub proof fn merging_again_changes_nothing(from: Sources) {
   }
 }
 
-fn Merged.settle(edit self, from: Sources, key: LineKey) {
+// `totals` has each group's units in the lines that are settled already.
+fn Merged.settle(edit self, edit totals: Totals, from: Sources, key: LineKey) {
   require not @reasons.has(key)
   require if key.parent is some(item) { @reasons.has(LineKey { item }) }
-  proved require @is_right_so_far(from)
+  proved require @is_right_so_far(from, totals)
   proved require every done, _ in @reasons { not from.is_ahead(key, done) }
 
-  claim @is_right_so_far(from)
+  claim @is_right_so_far(from, totals)
   claim every other: LineKey {
     @reasons.has(other) == (other == key or (old @reasons).has(other))
   }
 
-  (quantity, reason) = from.decide(@lines, @totals, key)
+  (quantity, reason) = from.decide(@lines, totals, key)
   if quantity > 0 {
     @lines.insert(key, Line { quantity, added: from.history(key).last_added() })
-    if from.terms.group_of(key) is some(group) { @totals.add(group, quantity) }
+    if from.terms.group_of(key) is some(group) { totals.add(group, quantity) }
   }
 
   @reasons[key] = reason
@@ -261,7 +262,7 @@ spec fn Sources.explains(self, reason: Reason, merged: Lines, key: LineKey) -> B
   }
 }
 
-spec fn Merged.is_right_so_far(self, from: Sources) -> Bool {
+spec fn Merged.is_right_so_far(self, from: Sources, totals: Totals) -> Bool {
   (every key, _ in @lines.by_key { @reasons.has(key) and not from.was_removed_last(key) })
     and (every key, line in @lines.by_key { from.last_added(key) == line.added })
     and (every key, reason in @reasons {
@@ -269,7 +270,7 @@ spec fn Merged.is_right_so_far(self, from: Sources) -> Bool {
     })
     and @serves_in_turn(from)
     and from.terms.are_kept_by(@lines)
-    and @totals.are_of(@lines, from.terms)
+    and totals.are_of(@lines, from.terms)
     and (every key, _ in @reasons {
       if key.parent is some(item) { @reasons.has(LineKey { item }) }
     })
